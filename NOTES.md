@@ -1,0 +1,18 @@
+# Notes
+
+## Open questions about the spec
+- **What does it take to name the stray?** The spec doesn't say. Here you give both its place in the
+  stack and whose it is, and you get one call.
+- **Which point are you warned before?** It's read as the load exceeding what you can carry. You
+  aren't warned that a question you can afford will leave too little neck for a proof, because
+  choosing whom to ask is the game.
+- **When does the lorry leave?** There's no clock. It leaves when you call, drop the load or quit.
+
+## Rules that must always hold
+1. Everyone tells the truth about the stack as it stands when they look.
+2. Exactly one yam is the stray, however many more I'm handed.
+3. In every load, some choice of questions proves which yam it is without overloading me.
+4. Every clue adds one yam, and I never drop the load without being warned first.
+5. I win if I name the stray, and only then. The game calls it proved only if no other answer fits
+   what I was told.
+6. The stack stays hidden until the end, and every ending shows it, with reasoning that's sound.
