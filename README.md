@@ -1,0 +1,3 @@
+# The Yam Overhead
+
+A deduction game for the terminal, described in SPEC.md.

@@ -1,0 +1,27 @@
+// Fits text to the terminal. Everything that the game prints is ASCII, so a byte is a column.
+import unicode/wrapping
+
+pub const width = 78
+
+// Wraps a paragraph after a label, and lines up its later rows with the first.
+pub fn labeled(label: Str, text: Str) -> Text {
+  rows = wrapping.at_spaces(text, F64(width - label.size), word => F64(word.size))
+  label + rows.join("\n" + " ".repeat(label.size))
+}
+
+pub fn paragraph(text: Str) -> Text { labeled("", text) }
+
+// Sets blocks of rows next to each other, level at the top, in columns of one width.
+pub fn side_by_side(blocks: [List<Text>], column_width: Size) -> Text {
+  height = blocks.map(block => block.size).max() else 0
+  var rows = List<Text>()
+  for index in 0..height {
+    cells = blocks.map(block => (block.get(index) else "").pad_end(column_width))
+    rows.push(cells.join("").trim_end())
+  }
+
+  rows.join("\n")
+}
+
+expect labeled("1. ", "yam ".repeat(20)) == "1. {"yam ".repeat(18)}yam\n   yam"
+expect side_by_side([["a"], ["b", "c"]], 3) == "a  b\n   c"
