@@ -1,0 +1,49 @@
+import ./plain_english
+
+type Stack = List<Yam> where it.size <= 14
+
+fn every_clue(mark: Mark, other: Mark) -> List<Clue> {
+  var clues: List<Clue> = [
+    :not_at_bottom(mark),
+    :above_two(mark, other),
+    :above_one(mark, other),
+    :never_above(mark, other),
+    :touching(mark, other),
+    :apart(mark, other),
+  ]
+  for n in 0..15 {
+    clues.extend([:count(mark, n), :low_count(mark, n)])
+    clues.extend([:at(n + 1, mark), :lowest(mark, n + 1), :highest(mark, n + 1)])
+  }
+
+  clues
+}
+
+test "a clue means just what its sentence says" (stack: Stack, mark: Mark, other: Mark) {
+  truths = plain_english.true_sentences(stack.map(yam => yam.description()))
+  for clue in every_clue(mark, other) {
+    expect clue.is_true_of(stack) == truths.has(clue.sentence())
+  }
+}
+
+// Baffour's and Lariba's are smooth and muddy, and Akosua's is forked, bristled and red.
+fn said(look: Look) -> Text {
+  look.glimpse([:baffour, :lariba, :akosua, :kwame]).sentence()
+}
+
+test said {
+  :beneath(:forked, :muddy)    => "A forked one lies just above two muddy ones."
+  :beneath(:blunt, :red)       => "A blunt one lies just above a red one."
+  :beneath(:muddy, :red)       => "No muddy one lies just above a red one."
+  :bottom(:bristled)           => "Nothing bristled touches the bottom."
+  :bottom(:muddy)              => "The bottom one is muddy."
+  :place(3, :earth)            => "Number 3 is red."
+  :count(:smooth)              => "Exactly 3 in the whole stack are smooth."
+  :low_count(:red)             => "Exactly 1 of the bottom three is red."
+  :lowest(:forked)             => "The lowest forked one is number 2."
+  :highest(:forked)            => "The highest forked one is number 3."
+  :lowest(:sandy)              => "Nothing in the whole stack is sandy."
+  :highest(:sandy)             => "Nothing in the whole stack is sandy."
+  :touching(:muddy, :bristled) => "A muddy one touches a bristled one."
+  :touching(:sandy, :red)      => "No sandy one touches a red one."
+}
