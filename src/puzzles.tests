@@ -1,0 +1,23 @@
+import ./samples { esi, puzzle, tetteh, vida, yaw }
+
+expect puzzle().stray() == Answer { place: 3, yam: :akosua }
+
+test "a stallholder sees the yams of those asked before, but not their own" {
+  expect puzzle().heard([vida])[0].clue == :highest(:forked, 3)
+  expect puzzle().heard([tetteh, vida])[1].clue == :highest(:forked, 4)
+}
+
+test "a route may use the last kilo, but no more" {
+  expect puzzle().shortest_route() == [yaw, tetteh]
+  expect Puzzle { ..puzzle(), allowance: 5 }.shortest_route() is none
+}
+
+test "a route goes on from the stalls already asked" {
+  expect puzzle().shortest_route([tetteh]) == [yaw]
+  expect puzzle().shortest_route([tetteh, yaw]) == []
+  expect puzzle().shortest_route([esi]) is none
+}
+
+test "the shortest route skips a stall that isn't needed" {
+  expect Puzzle { ..puzzle(), allowance: 13 }.shortest_route() == [yaw, tetteh]
+}
