@@ -16,6 +16,10 @@ pub data Testimony { clue: Clue, on_top: List<Yam> }
 
 pub fn Testimony.fits(self, load: [Yam]) -> Bool { @clue.is_true_of(load + @on_top) }
 
+pub fn fitting(loads: [Load], heard: [Testimony]) -> List<Load> {
+  loads.filter(load => heard.all(testimony => testimony.fits(load)))
+}
+
 pub fn Notebook.yams(self) -> List<Yam> { @waybill + @suspects }
 
 pub fn Notebook.load_height(self) -> Size { @waybill.size + 1 }
@@ -27,7 +31,7 @@ pub fn Notebook.find_stray(self, load: [Yam]) -> Answer? {
 
 // Lists every load that the notebook allows and that fits all the testimony.
 pub fn Notebook.possible_loads(self, heard: [Testimony] = []) -> List<Load> {
-  @stackings(@load_height()).filter(load => heard.all(testimony => testimony.fits(load)))
+  fitting(@stackings(@load_height()), heard)
 }
 
 // Lists the ways to stack the lowest yams of a load.

@@ -57,8 +57,7 @@ fn Puzzle.route_within(self, questions: Size, asked: [Stall], loads: [Load]) -> 
   if @notebook.agreed_answer(loads) is not none { return [] }
   if questions == 0 { return none }
   for stall in @affordable(asked) {
-    testimony = @testimony(asked, stall)
-    fitting = loads.filter(load => testimony.fits(load))
+    fitting = deduction.fitting(loads, [@testimony(asked, stall)])
 
     // A question that rules nothing out could still help, since its yam changes what others see.
     if @route_within(questions - 1, asked + [stall], fitting) is some(rest) {

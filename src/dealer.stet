@@ -1,0 +1,96 @@
+// Deals puzzles at random, and keeps the first that's fair.
+import random
+import ./clues { Look }
+import ./deduction { Load, Notebook }
+import ./keepers { Keeper }
+import ./puzzles { Kilos, Puzzle, Stall }
+import ./yams { Mark, Yam }
+
+// No proof is shorter than `questions`. Of the trial walks, at least `lucky_walks` find a proof.
+pub table Level | customers: Size | allowance: Kilos | questions: Size | lucky_walks: Size {
+  easy          | 3               | 12               | 2               | 7
+  usual         | 4               | 14               | 3               | 5
+  hard          | 5               | 16               | 3               | 4
+}
+
+const suspect_count = 3
+const trial_walks = 10
+
+// Listing a notebook's loads is the slow part of a deal, so each list is used several times.
+const tries_per_notebook = 20
+
+// The same level and day always give the same puzzle.
+pub fn deal(level: Level, day: Int) -> Puzzle {
+  var rng = random.stream(day, Int(level))
+  loop {
+    notebook = propose_notebook(level, edit rng)
+    loads = notebook.possible_loads()
+    for _ in 0..tries_per_notebook {
+      load = pick(loads, edit rng)
+      stalls = Keeper.all.map(keeper => propose_stall(keeper, notebook, edit rng))
+      puzzle = Puzzle { notebook, load, stalls, allowance: level.allowance }
+      if is_forgiving(puzzle, level, loads, edit rng) and is_fair(puzzle, level) { return puzzle }
+    }
+  }
+}
+
+// A proof that only one choice of stalls can reach would be a lottery. So this sends porters around
+// the market at random, and counts how many of them hear enough.
+fn is_forgiving(puzzle: Puzzle, level: Level, loads: [Load], edit rng: random.Rng) -> Bool {
+  var misses = 0
+  for _ in 0..trial_walks {
+    var asked = List<Stall>()
+    while rng.choice(puzzle.affordable(asked)) is some(stall) { asked.push(stall) }
+    fitting = deduction.fitting(loads, puzzle.heard(asked))
+    if puzzle.notebook.agreed_answer(fitting) is none { misses += 1 }
+    if misses > trial_walks - level.lucky_walks { return false }
+  }
+
+  true
+}
+
+// The first question is asked blind, so no choice of it may put the proof out of reach.
+fn is_fair(puzzle: Puzzle, level: Level) -> Bool {
+  route = puzzle.shortest_route() else return false
+  route.size >= level.questions
+    and puzzle.stalls.all(first => puzzle.shortest_route([first]) is not none)
+}
+
+fn propose_notebook(level: Level, edit rng: random.Rng) -> Notebook {
+  traders = rng.sample(Yam.all, level.customers + suspect_count)
+  Notebook {
+    waybill: traders[..level.customers].sorted_by(yam => Int(yam)),
+    suspects: traders[level.customers..].sorted_by(yam => Int(yam)),
+  }
+}
+
+// The gift comes from a trader on the waybill, so that it's never a second stray.
+fn propose_stall(keeper: Keeper, notebook: Notebook, edit rng: random.Rng) -> Stall {
+  Stall {
+    keeper,
+    look: propose_look(keeper, notebook, edit rng),
+    gift: pick(notebook.waybill, edit rng),
+    weight: rng.between(2, 4),
+  }
+}
+
+fn propose_look(keeper: Keeper, notebook: Notebook, edit rng: random.Rng) -> Look {
+  // A mark makes for a dull question if none of the waybill's yams shows it, or all of them do.
+  present = Mark.all.filter(mark => notebook.waybill.any(yam => yam.shows(mark)))
+  mark = pick(present.filter(mark => not notebook.waybill.all(yam => yam.shows(mark))), edit rng)
+  other = pick(present.filter(other => other.feature != mark.feature), edit rng)
+  match keeper {
+    :esi => :bottom(mark)
+    :kojo => :low_count(mark)
+    :yaw => :place(rng.between(2, notebook.load_height()), mark.feature)
+    :musa => :lowest(mark)
+    :vida => :highest(mark)
+    :tetteh => :count(mark)
+    :serwaa => :beneath(mark, other)
+    :pokua => :touching(mark, other)
+  }
+}
+
+fn pick<T: Copy>(choices: [T], edit rng: random.Rng) -> T {
+  rng.choice(choices) else panic("the yams on a waybill differ, so there's always a choice")
+}
