@@ -1,0 +1,76 @@
+// The rules of play. The puzzle is private here, so that no screen can show the stack too early.
+import ./deduction { Answer, Notebook, Testimony }
+import ./puzzles { Kilos, Puzzle, Stall }
+
+pub type Ending = proved | guessed | wrong(Answer) | dropped(Stall) | gave_up
+
+pub type Reply = told | too_heavy | already_asked
+
+// `warned_about` is the stall whose yam the porter has just been told she can't carry.
+pub type Game {
+  puzzle: Puzzle,
+  pub readonly asked: List<Stall> = [],
+  pub readonly warned_about: Stall? = none,
+  pub readonly ending: Ending? = none,
+}
+
+pub fn Game.new(take puzzle: Puzzle) -> Game { Game { puzzle } }
+
+pub fn Game.notebook(self) -> Notebook { @puzzle.notebook }
+
+pub fn Game.stalls(self) -> List<Stall> { @puzzle.stalls }
+
+pub fn Game.allowance(self) -> Kilos { @puzzle.allowance }
+
+pub fn Game.spare_kilos(self) -> Int { @puzzle.allowance - puzzles.weight(@asked) }
+
+pub fn Game.can_afford(self, stall: Stall) -> Bool { @puzzle.can_afford(@asked, stall) }
+
+pub fn Game.affordable(self) -> List<Stall> { @puzzle.affordable(@asked) }
+
+pub fn Game.heard(self) -> List<Testimony> { @puzzle.heard(@asked) }
+
+pub fn Game.revealed(self) -> Puzzle {
+  require @ending is not none
+
+  @puzzle
+}
+
+pub fn Game.ask(edit self, stall: Stall) -> Reply {
+  require @ending is none
+
+  @warned_about = none
+  if @asked.has(stall) { return :already_asked }
+  if not @can_afford(stall) {
+    @warned_about = stall
+    return :too_heavy
+  }
+
+  @asked.push(stall)
+  :told
+}
+
+// Takes the yam that she was just warned about, and does nothing if there was no warning.
+pub fn Game.insist(edit self) {
+  require @ending is none
+
+  if @warned_about is some(stall) { @ending = :dropped(stall) }
+}
+
+pub fn Game.call(edit self, answer: Answer) {
+  require @ending is none
+
+  @ending = if answer != @puzzle.stray() {
+    :wrong(answer)
+  } else if @puzzle.notebook.verdict(@heard()) == answer {
+    :proved
+  } else {
+    :guessed
+  }
+}
+
+pub fn Game.give_up(edit self) {
+  require @ending is none
+
+  @ending = :gave_up
+}

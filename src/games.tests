@@ -1,0 +1,49 @@
+import ./samples { esi, puzzle, tetteh, vida, yaw }
+
+const stray = Answer { place: 3, yam: :akosua }
+
+fn after(stalls: [Stall]) -> Game {
+  var game = Game(puzzle())
+  for stall in stalls { _ = game.ask(stall) }
+  game
+}
+
+fn ending_of(stalls: [Stall], answer: Answer) -> Ending? {
+  var game = after(stalls)
+  game.call(answer)
+  game.ending
+}
+
+test "the right call is proved only if the clues allow no other" {
+  expect ending_of([yaw, tetteh], stray) == :proved
+  expect ending_of([yaw], stray) == :guessed
+  expect ending_of([], stray) == :guessed
+}
+
+test "half an answer is wrong" {
+  answer = each(Answer { place: 2, yam: :akosua }, Answer { place: 3, yam: :kwame })
+  expect ending_of([yaw, tetteh], answer) == :wrong(answer)
+}
+
+test "each stallholder helps once, for one yam" {
+  var game = Game(puzzle())
+  expect game.ask(esi) == :told
+  expect game.ask(esi) == :already_asked
+  expect game.heard().size == 1 and game.spare_kilos() == 4
+}
+
+test "a yam that's too heavy brings a warning each time, and no clue" {
+  var game = after([esi])
+  expect game.ask(vida) == :too_heavy
+  expect game.ask(vida) == :too_heavy
+  expect game.asked == [esi] and game.ending is none
+  game.insist()
+  expect game.ending == :dropped(vida)
+}
+
+test "insisting does nothing without a fresh warning" {
+  stalls: List<Stall> = each([], [esi], [esi, vida, yaw], [esi, vida, esi])
+  var game = after(stalls)
+  game.insist()
+  expect game.ending is none
+}
