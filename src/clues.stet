@@ -116,7 +116,7 @@ pub fn Clue.sentence(self) -> Text {
   }
 }
 
-// Completes "They can tell you ...".
+// Completes "Ask them to learn ...".
 pub fn Look.topic(self) -> Text {
   match self {
     :bottom(mark) => "if the bottom one is {mark.name}"

@@ -10,3 +10,6 @@ pub table Keeper | title: Str {
   serwaa         | "Maame Serwaa"
   pokua          | "Pokua"
 }
+
+// What the player calls them, as in "Esi".
+pub fn Keeper.short_name(self) -> Text { @title.cut_last(' ').1 else @title }

@@ -11,6 +11,8 @@ pub fn labeled(label: Str, text: Str) -> Text {
 
 pub fn paragraph(text: Str) -> Text { labeled("", text) }
 
+pub fn sections(texts: [Text]) -> Text { texts.join("\n\n") }
+
 // Sets blocks of rows next to each other, level at the top, in columns of one width.
 pub fn side_by_side(blocks: [List<Text>], column_width: Size) -> Text {
   height = blocks.map(block => block.size).max() else 0

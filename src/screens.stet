@@ -1,0 +1,111 @@
+// What the player sees while the game is on.
+import unicode
+import ./column
+import ./games { Game }
+import ./layout
+import ./plates
+import ./puzzles
+import ./yams { Yam }
+
+const picture_width = 36
+
+pub const prompt = "What now? (ask NAME, name NUMBER LETTER, notebook, help)"
+
+pub const help = """
+  ask NAME            Hear what a stallholder sees, and take their yam.
+  name NUMBER LETTER  Call the stray by number and plate. You get one call.
+  look                Show the stack, the clues and the stalls again.
+  notebook            Show the plates.
+  quit                Let the lorry go, and see the answer.
+
+  You set out with one yam from each trader on the waybill, and one stray from
+  a suspect, in an order that you don't know. They're numbered from the bottom.
+
+  Everyone tells the truth about the stack as it stands when you ask. That
+  includes the yams that you've been handed so far, but not their own, which
+  goes on top afterward. So the order of your questions matters. A yam that
+  you're handed is never the stray.
+
+  "Just above" and "touches" are about neighbors, with no yam between them.
+  "Just above two" means that the next two down both have that mark.
+  """
+
+pub fn notebook(game: Game) -> Text {
+  notebook = game.notebook()
+  layout.sections([
+    "ON THE WAYBILL: you're carrying one of each.",
+    plates.draw(notebook.waybill),
+    "SUSPECTS: you're carrying one yam from one of these. That's the stray.",
+    plates.draw(notebook.suspects),
+  ])
+}
+
+pub fn look(game: Game) -> Text {
+  var sections: List<Text> = [stack(game), neck(game)]
+  if not game.asked.is_empty() { sections.push(clues(game)) }
+  sections.push(stalls(game))
+  layout.sections(sections)
+}
+
+// A key to the plates stands beside the stack, so that the player needn't scroll back to them.
+fn stack(game: Game) -> Text {
+  notebook = game.notebook()
+  gifts = puzzles.gifts(game.asked)
+  picture = column.draw(notebook.load_height(), gifts, puzzles.weight(game.asked), game.allowance())
+  key = key_rows("WAYBILL", notebook.waybill) + key_rows("SUSPECTS", notebook.suspects)
+  layout.side_by_side([picture, key], picture_width)
+}
+
+fn key_rows(heading: Str, yams: [Yam]) -> List<Text> {
+  var rows: List<Text> = [heading]
+  for yam in yams {
+    rows.push("[{yam.letter()}] {yam.owner.pad_end(8)} {yam.description()}")
+  }
+
+  rows
+}
+
+fn neck(game: Game) -> Text {
+  report = column.neck_report(puzzles.weight(game.asked), game.allowance())
+  "{layout.paragraph(report)}\n{spare_room(game)}"
+}
+
+fn spare_room(game: Game) -> Text {
+  spare = game.spare_kilos()
+  affordable = game.affordable()
+  if affordable.is_empty() {
+    return "WARNING: {spare} kg to spare. Any yam on offer would bring the stack down."
+  }
+
+  has_room_for_two = affordable.any(first => {
+    affordable.any(second => second != first and first.weight + second.weight <= spare)
+  })
+
+  if has_room_for_two {
+    "You can carry {spare} kg more."
+  } else {
+    "WARNING: {spare} kg to spare. You can afford only one more question."
+  }
+}
+
+fn clues(game: Game) -> Text {
+  var rows: List<Text> = ["YOU'VE HEARD"]
+  for turn, testimony in game.heard() {
+    height = game.notebook().load_height() + testimony.on_top.size
+    source = "{game.asked[turn].keeper.short_name()}, at {height} high:"
+    rows.push("{source.pad_end(19)} {testimony.clue.sentence()}")
+  }
+
+  rows.join("\n")
+}
+
+fn stalls(game: Game) -> Text {
+  var rows: List<List<Text>> = [["ASK", "TO LEARN", "AND TAKE"]]
+  for stall in game.stalls().filter(stall => not game.asked.has(stall)) {
+    warning = if game.can_afford(stall) { "" } else { "  TOO HEAVY" }
+    gift = "[{stall.gift.letter()}] {stall.weight} kg{warning}"
+    rows.push([stall.keeper.short_name(), stall.look.topic(), gift])
+  }
+
+  unicode.format_table(rows, []).trim_end()
+}

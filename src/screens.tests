@@ -1,0 +1,44 @@
+import ./puzzles { Puzzle, Stall }
+import ./samples { esi, puzzle, tetteh, yaw }
+
+fn after(stalls: [Stall]) -> Game {
+  var game = Game(puzzle())
+  for stall in stalls { _ = game.ask(stall) }
+  game
+}
+
+test "a look shows the stack, the clues, and what each question would cost" {
+  expect look(after([esi])) == """
+     4 [B]   (  ?  )                    WAYBILL
+     3     (  ?  )                      [B] Baffour  blunt, smooth, muddy
+     2     (  ?  )                      [L] Lariba   forked, smooth, muddy
+     1     (  ?  )                      SUSPECTS
+           \\=====/                      [A] Akosua   forked, bristled, red
+            (o_o)                       [K] Kwame    blunt, smooth, red
+             /_\\
+
+    Tik-tik. Your neck would like it known that it's counting too.
+    WARNING: 4 kg to spare. You can afford only one more question.
+
+    YOU'VE HEARD
+    Esi, at 3 high:     Nothing bristled touches the bottom.
+
+    ASK     TO LEARN                         AND TAKE
+    Yaw     the earth of number 3            [B] 3 kg
+    Tetteh  how many in all are bristled     [L] 3 kg
+    Vida    where the highest forked one is  [L] 5 kg  TOO HEAVY
+    """
+}
+
+test "the warnings come before the limit" {
+  expect spare_room(after([])) == "You can carry 6 kg more."
+  expect spare_room(after([yaw]))
+    == "WARNING: 3 kg to spare. You can afford only one more question."
+  expect spare_room(after([yaw, tetteh]))
+    == "WARNING: 0 kg to spare. Any yam on offer would bring the stack down."
+}
+
+test "until someone is asked, every load looks the same" {
+  game = Game(Puzzle { ..puzzle(), load: each(puzzle().notebook.possible_loads()) })
+  expect look(game) == look(after([])) and notebook(game) == notebook(after([]))
+}
