@@ -16,9 +16,9 @@ pub type Game {
 
 pub fn Game.new(take puzzle: Puzzle) -> Game { Game { puzzle } }
 
-pub fn Game.notebook(self) -> Notebook { @puzzle.notebook }
+pub fn Game.notebook(self) -> read Notebook { @puzzle.notebook }
 
-pub fn Game.stalls(self) -> List<Stall> { @puzzle.stalls }
+pub fn Game.stalls(self) -> [Stall] { @puzzle.stalls }
 
 pub fn Game.allowance(self) -> Kilos { @puzzle.allowance }
 

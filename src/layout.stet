@@ -3,9 +3,11 @@ import unicode/wrapping
 
 pub const width = 78
 
-// Wraps a paragraph after a label, and lines up its later rows with the first.
+// Wraps a paragraph after a label, and lines up its later rows with the first. Line breaks in
+// the text count as spaces.
 pub fn labeled(label: Str, text: Str) -> Text {
-  rows = wrapping.at_spaces(text, F64(width - label.size), word => F64(word.size))
+  rows =
+    wrapping.at_spaces(text.replace("\n", " "), F64(width - label.size), word => F64(word.size))
   label + rows.join("\n" + " ".repeat(label.size))
 }
 
@@ -26,4 +28,5 @@ pub fn side_by_side(blocks: [List<Text>], column_width: Size) -> Text {
 }
 
 expect labeled("1. ", "yam ".repeat(20)) == "1. {"yam ".repeat(18)}yam\n   yam"
+expect paragraph("red\nearth") == "red earth"
 expect side_by_side([["a"], ["b", "c"]], 3) == "a  b\n   c"

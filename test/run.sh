@@ -1,6 +1,17 @@
 #!/bin/sh
-# Runs the built program, $PROGRAM, in an empty folder.
+# Plays the built program, $PROGRAM, through a pipe. It runs in an empty folder.
 set -eu
 
-"$PROGRAM" > out
-grep -qF '[A] Akosua' out
+printf 'ask %s\r\n' esi kojo yaw musa tetteh > moves
+echo 'name 1 A' >> moves
+"$PROGRAM" --level easy --day 1 < moves > out
+tr '\n' ' ' < out | grep -qF 'invoice. PROVED.'
+
+# A huge line, and one that isn't text, are only slips.
+{ head -c 20000000 /dev/zero | tr '\0' 'y'; printf '\n\377\376\n'; } | "$PROGRAM" > out
+test "$(grep -c 'that got lost' out)" = 2
+
+for day in 0 -9223372036854775808 9223372036854775807; do
+  "$PROGRAM" --level hard --day "$day" < /dev/null > out
+  grep -qF 'THE STRAY' out
+done

@@ -1,0 +1,41 @@
+// Turns each line that the player types into a move, and returns what to print.
+import ./commands
+import ./games { Game }
+import ./keepers { Keeper }
+import ./layout { sections }
+import ./screens
+import ./story
+
+pub fn begin(game: Game) -> Text {
+  sections([story.opening(game), screens.notebook(game), story.advice, screens.look(game)])
+}
+
+pub fn respond(edit game: Game, line: Str) -> Text {
+  require game.ending is none
+
+  command = commands.parse(line, game.notebook()) catch mistake {
+    return layout.paragraph(mistake.message)
+  }
+
+  match command {
+    :look => return screens.look(game)
+    :notebook => return screens.notebook(game)
+    :help => return screens.help
+    :ask(keeper) => return ask(edit game, keeper)
+    :insist => game.insist()
+    :call(answer) => game.call(answer)
+    :quit => game.give_up()
+  }
+
+  if game.ending is some(how) { story.ending(game, how) } else { story.nothing_to_insist_on }
+}
+
+fn ask(edit game: Game, keeper: Keeper) -> Text {
+  stall = game.stalls().first_where(stall => stall.keeper == keeper)
+    else panic("every keeper is dealt a stall")
+  match game.ask(stall) {
+    :told => sections([story.visit(game, stall), screens.look(game)])
+    :too_heavy => story.warning(game, stall)
+    :already_asked => story.already_asked(stall)
+  }
+}

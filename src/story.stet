@@ -1,0 +1,107 @@
+// The telling: how the day begins, what happens at a stall, and how it ends.
+import ./deduction { Answer }
+import ./games { Ending, Game }
+import ./layout { paragraph, sections }
+import ./puzzles { Stall }
+
+pub fn opening(game: Game) -> Text {
+  sections([
+    paragraph("""
+      Kejetia market, Kumasi, and the Accra lorry is warming its engine. You are Azara, eleven
+      years a head porter, and you have never misdelivered so much as a pepper. But today the
+      depot boy stacked your pan while you signed for it. The waybill says
+      {game.notebook().waybill.size} yams. Your neck, which is never wrong, says
+      {game.notebook().load_height()}.
+      """),
+    paragraph("""
+      You can't see the top of your own head, and there's no room in this crowd to set a load
+      down. The lorry's mate has time to pull out one yam, if you can tell him which number it is
+      and whose. You open your notebook.
+      """),
+  ])
+}
+
+pub const advice = """
+  The stallholders can see what you can't, and they all tell the truth about the
+  stack as it stands. But each one who helps will put another yam on top of it.
+  """
+
+// The porter has just been to this stall.
+pub fn visit(game: Game, stall: Stall) -> Text {
+  testimony = game.heard().last() else panic("a visit always leaves a clue")
+  sections([
+    "    \"{testimony.clue.sentence()}\"",
+    paragraph("Up goes one of {stall.gift.owner}'s, {stall.weight} kg."),
+  ])
+}
+
+pub fn already_asked(stall: Stall) -> Text {
+  "{stall.keeper.title} has told you once, and you wrote it down. Type look to see."
+}
+
+pub fn warning(game: Game, stall: Stall) -> Text {
+  paragraph("""
+    WARNING: {stall.keeper.title}'s yam is {stall.weight} kg, and you have {game.spare_kilos()} kg
+    to spare. You know your limit to the gram, and this would bring the whole stack down. You
+    haven't asked yet. To take it anyway and lose the load, type insist.
+    """)
+}
+
+pub const nothing_to_insist_on = "Nobody is arguing with you."
+
+pub fn ending(game: Game, how: Ending) -> Text {
+  sections([paragraph(last_scene(how, game.revealed().stray())), revealed_stack(game)])
+}
+
+fn last_scene(how: Ending, stray: Answer) -> Text {
+  owner = stray.yam.owner
+  match how {
+    :proved => """
+      "Number {stray.place}," you say. "It's {owner}'s." The mate asks if you're sure. You ask if
+      he's sure it's a lorry. He draws it out, and {owner}, arriving at a run, is handed a yam
+      before finding the breath to report it missing. Somebody calls "Ayekoo!" You're already
+      writing the invoice. PROVED.
+      """
+    :guessed => """
+      "Number {stray.place}," you say. "It's {owner}'s." And so it is. The mate is amazed, {owner}
+      is grateful, and only you know that the clues allowed another answer. You don't care for
+      luck. It can't be invoiced. RIGHT, BUT NOT PROVED.
+      """
+    :wrong(called) => """
+      "Number {called.place}," you say. "It's {called.yam.owner}'s." The mate draws it out, looks
+      at it, and has the sense to say nothing. The lorry leaves with the load unsorted. You'll make
+      it good with {owner} from your own purse, and never make that mistake twice. WRONG.
+      """
+    :dropped(stall) => """
+      {stall.keeper.title} sets the yam on top, and for one second it's the finest stack ever seen
+      in Kejetia. You feel it go, call "Agoo!" and step clear, so nobody is hurt. By the time the
+      last yam is fetched from under the cloth stall, the lorry has gone. DROPPED.
+      """
+    :gave_up => """
+      You wave the lorry on. Better late than wrong, and there's another at four. When the crowd
+      thins, you set the pan down and look. THE LORRY HAS LEFT.
+      """
+  }
+}
+
+fn revealed_stack(game: Game) -> Text {
+  puzzle = game.revealed()
+  stray = puzzle.stray()
+  var rows: List<Text> = ["THE STACK"]
+  stack = puzzle.load + puzzles.gifts(game.asked)
+  for index, yam in reverse stack {
+    note = if index >= puzzle.load.size {
+      "from {game.asked[index - puzzle.load.size].keeper.short_name()}"
+    } else if index + 1 == stray.place {
+      "<-- THE STRAY"
+    } else {
+      ""
+    }
+
+    number = "{index + 1}".pad_start(2)
+    row = "{number}  (  {yam.letter()}  )  {yam.owner.pad_end(8)} {yam.description().pad_end(24)}"
+    rows.push("{row} {note}".trim_end())
+  }
+
+  rows.join("\n")
+}
