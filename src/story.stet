@@ -1,4 +1,5 @@
 // The telling: how the day begins, what happens at a stall, and how it ends.
+import ./banter
 import ./deduction { Answer }
 import ./games { Ending, Game }
 import ./layout { paragraph, sections }
@@ -29,9 +30,12 @@ pub const advice = """
 // The porter has just been to this stall.
 pub fn visit(game: Game, stall: Stall) -> Text {
   testimony = game.heard().last() else panic("a visit always leaves a clue")
+  exchanges = banter.exchanges(stall.keeper)
+  exchange = exchanges[Int(stall.gift) % exchanges.size]  // This varies from day to day.
   sections([
+    paragraph(exchange.greeting),
     "    \"{testimony.clue.sentence()}\"",
-    paragraph("Up goes one of {stall.gift.owner}'s, {stall.weight} kg."),
+    paragraph("{exchange.favor} Up goes one of {stall.gift.owner}'s, {stall.weight} kg."),
   ])
 }
 
@@ -59,13 +63,13 @@ fn last_scene(how: Ending, stray: Answer) -> Text {
     :proved => """
       "Number {stray.place}," you say. "It's {owner}'s." The mate asks if you're sure. You ask if
       he's sure it's a lorry. He draws it out, and {owner}, arriving at a run, is handed a yam
-      before finding the breath to report it missing. Somebody calls "Ayekoo!" You're already
-      writing the invoice. PROVED.
+      before finding the breath to report it missing. "{banter.thanks(stray.yam)}" Somebody calls
+      "Ayekoo!" You're already writing the invoice. PROVED.
       """
     :guessed => """
-      "Number {stray.place}," you say. "It's {owner}'s." And so it is. The mate is amazed, {owner}
-      is grateful, and only you know that the clues allowed another answer. You don't care for
-      luck. It can't be invoiced. RIGHT, BUT NOT PROVED.
+      "Number {stray.place}," you say. "It's {owner}'s." And so it is. The mate is amazed, and
+      {owner} is sent for. "{banter.thanks(stray.yam)}" Only you know that the clues allowed another
+      answer. You don't care for luck. It can't be invoiced. RIGHT, BUT NOT PROVED.
       """
     :wrong(called) => """
       "Number {called.place}," you say. "It's {called.yam.owner}'s." The mate draws it out, looks
