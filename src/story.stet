@@ -4,6 +4,7 @@ import ./deduction { Answer }
 import ./games { Ending, Game }
 import ./layout { paragraph, sections }
 import ./puzzles { Stall }
+import ./reasoning
 
 pub fn opening(game: Game) -> Text {
   sections([
@@ -54,7 +55,14 @@ pub fn warning(game: Game, stall: Stall) -> Text {
 pub const nothing_to_insist_on = "Nobody is arguing with you."
 
 pub fn ending(game: Game, how: Ending) -> Text {
-  sections([paragraph(last_scene(how, game.revealed().stray())), revealed_stack(game)])
+  puzzle = game.revealed()
+  var parts: List<Text> = [paragraph(last_scene(how, puzzle.stray())), revealed_stack(game)]
+  if how is :wrong(called) {
+    parts.push(reasoning.judge_wrong_call(puzzle, game.asked, called))
+  }
+
+  parts.push("THE REASONING\n{reasoning.explain(puzzle, game.asked)}")
+  sections(parts)
 }
 
 fn last_scene(how: Ending, stray: Answer) -> Text {

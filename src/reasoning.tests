@@ -1,0 +1,41 @@
+import ./samples { esi, puzzle, tetteh, yaw }
+
+test "a proof is explained with the player's own clues, the most telling first" {
+  expect explain(puzzle(), [tetteh, yaw]) == """
+    Your clues were enough.
+
+    1. Yaw, with L on top: "Number 3 is red."
+       Numbers 1 and 2 can only be B or L. Number 3 can only be A or K. The stray
+       is A or K, at 3. That leaves 4 of 12 ways to stack the load, from the
+       bottom up: B-L-A, B-L-K, L-B-A or L-B-K.
+
+    2. Tetteh: "Exactly 1 in the whole stack is bristled."
+       Number 3 must be A. The stray is A, at 3. That leaves 2 of 4 ways to stack
+       the load, from the bottom up: B-L-A or L-B-A.
+
+    So the stray is number 3, and it's Akosua's.
+    """
+}
+
+test "a clue that the proof doesn't need is left out" {
+  expect not explain(Puzzle { ..puzzle(), allowance: 8 }, [esi, yaw, tetteh]).contains("Esi")
+}
+
+test "a player who stopped short is told what else was in reach" {
+  told = explain(puzzle(), [yaw]).replace("\n", " ")
+  expect told.starts_with(
+    "Your clues allowed A at 3 or K at 3. You could still have afforded Tetteh,"
+  )
+}
+
+test "a player who spent her neck badly is shown a route from the start" {
+  told = explain(puzzle(), [esi]).replace("\n", " ")
+  expect told.contains("Going to just Yaw, then Tetteh would have settled it, for 6 kg.")
+}
+
+test "a wrong call is traced to the clue that ruled it out" {
+  called = Answer { place: 3, yam: :kwame }
+  expect judge_wrong_call(puzzle(), [yaw, tetteh], called).contains("once Teacher Tetteh had")
+  expect judge_wrong_call(puzzle(), [tetteh, yaw], called).contains("once Teacher Tetteh had")
+  expect judge_wrong_call(puzzle(), [yaw], called).starts_with("Your call fit")
+}
