@@ -3,7 +3,7 @@ import ./deduction { Answer, Notebook }
 import ./keepers { Keeper }
 import ./yams { Yam }
 
-pub type Command = ask(Keeper) | call(Answer) | insist | look | notebook | help | quit
+pub type Command = ask(Keeper) | call(Answer) | insist | look | notebook | hint | help | quit
 
 pub table Mistake | message: Str {
   unknown_command | "The market is loud, and that got lost. Type help for what you can do."
@@ -23,6 +23,7 @@ pub fn parse(line: Str, notebook: Notebook) -> Command {
     [] | ["look" | "l"] => :look
     ["notebook" | "n"] => :notebook
     ["help" | "h"] => :help
+    ["hint"] => :hint
     ["insist"] => :insist
     ["quit" | "exit"] => :quit
     ["name", ..] => :call(parse_call(words[1..], notebook))

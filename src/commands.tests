@@ -13,6 +13,7 @@ test read {
   "look"                => :look
   "notebook"            => :notebook
   "help"                => :help
+  "hint"                => :hint
   "insist"              => :insist
   "QUIT"                => :quit
 }

@@ -6,6 +6,8 @@ pub type Ending = proved | guessed | wrong(Answer) | dropped(Stall) | gave_up
 
 pub type Reply = told | too_heavy | already_asked
 
+pub type Hint = heard_enough | ask(Stall) | out_of_reach
+
 // `warned_about` is the stall whose yam the porter has just been told she can't carry.
 pub type Game {
   puzzle: Puzzle,
@@ -29,6 +31,11 @@ pub fn Game.can_afford(self, stall: Stall) -> Bool { @puzzle.can_afford(@asked, 
 pub fn Game.affordable(self) -> List<Stall> { @puzzle.affordable(@asked) }
 
 pub fn Game.heard(self) -> List<Testimony> { @puzzle.heard(@asked) }
+
+pub fn Game.hint(self) -> Hint {
+  route = @puzzle.shortest_route(@asked) else return :out_of_reach
+  if route.first() is some(stall) { :ask(stall) } else { :heard_enough }
+}
 
 pub fn Game.revealed(self) -> Puzzle {
   require @ending is not none

@@ -47,3 +47,10 @@ test "insisting does nothing without a fresh warning" {
   game.insist()
   expect game.ending is none
 }
+
+test "hints lead to a proof, or say that it's out of reach" {
+  expect after([]).hint() == :ask(yaw)
+  expect after([yaw]).hint() == :ask(tetteh)
+  expect after([yaw, tetteh]).hint() == :heard_enough
+  expect after([esi]).hint() == :out_of_reach
+}

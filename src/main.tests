@@ -42,6 +42,13 @@ test "a warning, a slip or a repeated question doesn't spoil a win" with scenari
   })
 }
 
+test "a hint knows when the clues are enough" with scenarios {
+  with_tool(() => {
+    expect transcript("hint\n").contains("Your instinct says")
+    expect transcript("{questions}\nhint\n").contains("You've heard enough.")
+  })
+}
+
 test "the day that's chosen at random can be played again" with scenarios {
   with_tool(() => {
     first = run_command("--level easy").stdout

@@ -21,6 +21,7 @@ pub fn respond(edit game: Game, line: Str) -> Text {
     :look => return screens.look(game)
     :notebook => return screens.notebook(game)
     :help => return screens.help
+    :hint => return story.hint(game.hint())
     :ask(keeper) => return ask(edit game, keeper)
     :insist => game.insist()
     :call(answer) => game.call(answer)

@@ -9,13 +9,14 @@ import ./yams { Yam }
 
 const picture_width = 36
 
-pub const prompt = "What now? (ask NAME, name NUMBER LETTER, notebook, help)"
+pub const prompt = "What now? (ask NAME, name NUMBER LETTER, notebook, hint, help)"
 
 pub const help = """
   ask NAME            Hear what a stallholder sees, and take their yam.
   name NUMBER LETTER  Call the stray by number and plate. You get one call.
   look                Show the stack, the clues and the stalls again.
   notebook            Show the plates.
+  hint                Learn whom to ask next, or that you've heard enough.
   quit                Let the lorry go, and see the answer.
 
   You set out with one yam from each trader on the waybill, and one stray from

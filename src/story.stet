@@ -1,7 +1,7 @@
 // The telling: how the day begins, what happens at a stall, and how it ends.
 import ./banter
 import ./deduction { Answer }
-import ./games { Ending, Game }
+import ./games { Ending, Game, Hint }
 import ./layout { paragraph, sections }
 import ./puzzles { Stall }
 import ./reasoning
@@ -50,6 +50,17 @@ pub fn warning(game: Game, stall: Stall) -> Text {
     to spare. You know your limit to the gram, and this would bring the whole stack down. You
     haven't asked yet. To take it anyway and lose the load, type insist.
     """)
+}
+
+pub fn hint(hint: Hint) -> Text {
+  paragraph(match hint {
+    :heard_enough => "You've heard enough. Only one answer fits, and it's there in your notes."
+    :ask(stall) => "More than one answer still fits. Your instinct says {stall.keeper.title}."
+    :out_of_reach => """
+      More than one answer still fits, and no questions that you can afford will settle it. Rule
+      out what you can, and make your best call.
+      """
+  })
 }
 
 pub const nothing_to_insist_on = "Nobody is arguing with you."
