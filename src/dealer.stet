@@ -21,6 +21,8 @@ const tries_per_notebook = 20
 
 // The same level and day always give the same puzzle.
 pub fn deal(level: Level, day: Int) -> Puzzle {
+  claim result.shortest_route() is some(route) and result.is_proved_by(route)
+
   var rng = random.stream(day, Int(level))
   loop {
     notebook = propose_notebook(level, edit rng)
@@ -52,6 +54,7 @@ fn is_forgiving(puzzle: Puzzle, level: Level, loads: [Load], edit rng: random.Rn
 // The first question is asked blind, so no choice of it may put the proof out of reach.
 fn is_fair(puzzle: Puzzle, level: Level) -> Bool {
   route = puzzle.shortest_route() else return false
+  if not puzzle.is_proved_by(route) { panic("the search returned a route that isn't a proof") }
   route.size >= level.questions
     and puzzle.stalls.all(first => puzzle.shortest_route([first]) is not none)
 }

@@ -24,20 +24,59 @@ pub fn Notebook.yams(self) -> List<Yam> { @waybill + @suspects }
 
 pub fn Notebook.load_height(self) -> Size { @waybill.size + 1 }
 
+// A load has no yam twice, none from outside the notebook, and no two that are off the waybill.
+pub spec fn Notebook.allows(self, load: [Yam]) -> Bool {
+  load.size == @waybill.size + 1 and @allows_start(load)
+}
+
+spec fn Notebook.allows_start(self, yams: [Yam]) -> Bool {
+  (every yam in yams { @waybill.has(yam) or @suspects.has(yam) }) and every i in 0..yams.size {
+    every j in 0..i {
+      yams[i] != yams[j] and (@waybill.has(yams[i]) or @waybill.has(yams[j]))
+    }
+  }
+}
+
 pub fn Notebook.find_stray(self, load: [Yam]) -> Answer? {
+  claim (result is none) == load.all(yam => @waybill.has(yam))
+  claim if result is some(stray) {
+    stray.place <= load.size and load[stray.place - 1] == stray.yam and not @waybill.has(stray.yam)
+  }
+
   index = try load.find_where(yam => not @waybill.has(yam))
   Answer { place: index + 1, yam: load[index] }
 }
 
 // Lists every load that the notebook allows and that fits all the testimony.
 pub fn Notebook.possible_loads(self, heard: [Testimony] = []) -> List<Load> {
+  claim every load: Load {
+    if @allows(load) and heard.all(testimony => testimony.fits(load)) { result.has(load) }
+  }
+
   fitting(@stackings(@load_height()), heard)
 }
 
 // Lists the ways to stack the lowest yams of a load.
 fn Notebook.stackings(self, height: Size) -> List<Load> {
+  claim every yams: Load {
+    if yams.size == height and @allows_start(yams) { result.has(yams) }
+  }
+
   if height == 0 { return [[]] }
-  @stackings(height - 1).flat_map(below => @next_yams(below).map(yam => below + [yam]))
+  shorter = @stackings(height - 1)
+  taller = shorter.flat_map(below => @next_yams(below).map(yam => below + [yam]))
+  prove every yams: Load {
+    if yams.size == height and @allows_start(yams) { taller.has(yams) }
+  } by {
+    spec below = yams[..height - 1]
+    prove @allows_start(below)
+    prove shorter.has(below)
+    prove @next_yams(below).has(yams[height - 1])
+    prove yams == below + [yams[height - 1]]
+    prove @next_yams(below).map(yam => below + [yam]).has(yams)
+  }
+
+  taller
 }
 
 fn Notebook.next_yams(self, below: [Yam]) -> List<Yam> {
@@ -53,5 +92,14 @@ pub fn Notebook.agreed_answer(self, loads: [Load]) -> Answer? {
 
 // Returns the answer that the testimony proves, if it proves one.
 pub fn Notebook.verdict(self, heard: [Testimony]) -> Answer? {
+  // No load that fits the testimony has any other stray.
+  claim if result is some(answer) {
+    every load: Load {
+      if @allows(load) and heard.all(testimony => testimony.fits(load)) {
+        @find_stray(load) == answer
+      }
+    }
+  }
+
   @agreed_answer(@possible_loads(heard))
 }

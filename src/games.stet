@@ -1,5 +1,5 @@
 // The rules of play. The puzzle is private here, so that no screen can show the stack too early.
-import ./deduction { Answer, Notebook, Testimony }
+import ./deduction { Answer, Load, Notebook, Testimony }
 import ./puzzles { Kilos, Puzzle, Stall }
 
 pub type Ending = proved | guessed | wrong(Answer) | dropped(Stall) | gave_up
@@ -15,6 +15,14 @@ pub type Game {
   pub readonly warned_about: Stall? = none,
   pub readonly ending: Ending? = none,
 }
+  // She never carries more than she can.
+  claim puzzles.weight(@asked) <= @puzzle.allowance
+  // She's only warned about a yam that really is too heavy.
+  claim if @warned_about is some(stall) {
+    puzzles.weight(@asked) + stall.weight > @puzzle.allowance
+  }
+  // The load only falls under a yam that she was warned about.
+  claim if @ending is some(:dropped(stall)) { @warned_about == stall }
 
 pub fn Game.new(take puzzle: Puzzle) -> Game { Game { puzzle } }
 
@@ -45,6 +53,11 @@ pub fn Game.revealed(self) -> Puzzle {
 
 pub fn Game.ask(edit self, stall: Stall) -> Reply {
   require @ending is none
+  claim @ending is none
+  claim (result is :told)
+    == (not (old @asked).has(stall) and stall.weight <= (old self).spare_kilos())
+  claim @asked == if result is :told { old @asked + [stall] } else { old @asked }
+  claim (@warned_about is not none) == (result is :too_heavy)
 
   @warned_about = none
   if @asked.has(stall) { return :already_asked }
@@ -66,6 +79,15 @@ pub fn Game.insist(edit self) {
 
 pub fn Game.call(edit self, answer: Answer) {
   require @ending is none
+  claim (@ending is some(:proved | :guessed))
+    == (@puzzle.notebook.find_stray(@puzzle.load) == answer)
+  claim if @ending is some(:proved) {
+    every load: Load {
+      if @puzzle.notebook.allows(load) and @heard().all(testimony => testimony.fits(load)) {
+        @puzzle.notebook.find_stray(load) == answer
+      }
+    }
+  }
 
   @ending = if answer != @puzzle.stray() {
     :wrong(answer)

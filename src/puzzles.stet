@@ -39,7 +39,21 @@ pub fn Puzzle.testimony(self, asked: [Stall], next: Stall) -> Testimony {
 }
 
 pub fn Puzzle.heard(self, asked: [Stall]) -> List<Testimony> {
+  // There's one clue for each stall, and it's true of the load with the earlier stalls' yams on
+  // top.
+  claim result.size == asked.size
+  claim every turn, testimony in result {
+    testimony.on_top == gifts(asked[..turn]) and testimony.fits(@load)
+  }
+
   List.filled_by(asked.size, turn => @testimony(asked[..turn], asked[turn]))
+}
+
+// Whether going to these stalls, once each and within the allowance, proves the real answer.
+pub fn Puzzle.is_proved_by(self, route: [Stall]) -> Bool {
+  route.all(stall => @stalls.has(stall) and route.count(other => other == stall) == 1)
+    and weight(route) <= @allowance
+    and @notebook.verdict(@heard(route)) == @stray()
 }
 
 // Returns the fewest further stalls that the porter can afford and that complete a proof.

@@ -21,3 +21,12 @@ test "a route goes on from the stalls already asked" {
 test "the shortest route skips a stall that isn't needed" {
   expect Puzzle { ..puzzle(), allowance: 13 }.shortest_route() == [yaw, tetteh]
 }
+
+test "a proof can't fall short, overload her, or use a stall twice or one that isn't there" {
+  roomy = Puzzle { ..puzzle(), allowance: 20 }
+  expect puzzle().is_proved_by([tetteh, yaw])
+  expect not puzzle().is_proved_by([yaw])
+  expect not puzzle().is_proved_by([tetteh, yaw, esi])
+  expect not roomy.is_proved_by([tetteh, yaw, yaw])
+  expect not Puzzle { ..roomy, stalls: [yaw] }.is_proved_by([tetteh, yaw])
+}
