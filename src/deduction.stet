@@ -68,11 +68,10 @@ fn Notebook.stackings(self, height: Size) -> List<Load> {
   prove every yams: Load {
     if yams.size == height and @allows_start(yams) { taller.has(yams) }
   } by {
+    // Without its top yam, the stack is in the shorter list, and that yam may go next.
     spec below = yams[..height - 1]
-    prove @allows_start(below)
     prove shorter.has(below)
     prove @next_yams(below).has(yams[height - 1])
-    prove yams == below + [yams[height - 1]]
     prove @next_yams(below).map(yam => below + [yam]).has(yams)
   }
 
