@@ -13,6 +13,12 @@ pub fn labeled(label: Str, text: Str) -> Text {
 
 pub fn paragraph(text: Str) -> Text { labeled("", text) }
 
+// Starts a new row wherever one quotation follows another, since the speaker has changed.
+pub fn dialogue(text: Str) -> Text {
+  turns = text.replace("\n", " ").replace(`" "`, "\"\n\"").lines().map(turn => paragraph(turn))
+  turns.join("\n")
+}
+
 pub fn sections(texts: [Text]) -> Text { texts.join("\n\n") }
 
 // Sets blocks of rows next to each other, level at the top, in columns of one width.
@@ -29,4 +35,8 @@ pub fn side_by_side(blocks: [List<Text>], column_width: Size) -> Text {
 
 expect labeled("1. ", "yam ".repeat(20)) == "1. {"yam ".repeat(18)}yam\n   yam"
 expect paragraph("red\nearth") == "red earth"
+
+expect dialogue(`"Sure?" he says. "Quite." "Good."`).lines()
+  == [`"Sure?" he says. "Quite."`, `"Good."`]
+
 expect side_by_side([["a"], ["b", "c"]], 3) == "a  b\n   c"

@@ -29,6 +29,9 @@ pub const help = """
 
   "Just above" and "touches" are about neighbors, with no yam between them.
   "Just above two" means that the next two down both have that mark.
+
+  A professional sees which marks tell the suspects apart before she asks, and
+  saves some neck for whoever will look at those.
   """
 
 pub fn notebook(game: Game) -> Text {

@@ -2,7 +2,7 @@
 import ./banter
 import ./deduction { Answer }
 import ./games { Ending, Game, Hint }
-import ./layout { paragraph, sections }
+import ./layout { dialogue, paragraph, sections }
 import ./puzzles { Stall }
 import ./reasoning
 
@@ -34,9 +34,9 @@ pub fn visit(game: Game, stall: Stall) -> Text {
   exchanges = banter.exchanges(stall.keeper)
   exchange = exchanges[Int(stall.gift) % exchanges.size]  // This varies from day to day.
   sections([
-    paragraph(exchange.greeting),
+    dialogue(exchange.greeting),
     "    \"{testimony.clue.sentence()}\"",
-    paragraph("{exchange.favor} Up goes one of {stall.gift.owner}'s, {stall.weight} kg."),
+    "{dialogue(exchange.favor)}\nUp goes one of {stall.gift.owner}'s, {stall.weight} kg.",
   ])
 }
 
