@@ -15,3 +15,11 @@ for day in 0 -9223372036854775808 9223372036854775807; do
   "$PROGRAM" --level hard --day "$day" < /dev/null > out
   grep -qF 'THE STRAY' out
 done
+
+# The largest games: the tallest load, with everyone asked, and then the stack dropped.
+for day in $(seq 1 20); do
+  printf '%s\n' esi kojo yaw musa vida tetteh serwaa pokua hint insist \
+    | "$PROGRAM" --level hard --day "$day" > out
+  grep -qF 'So the stray is number' out
+  test -z "$(awk 'length > 78' out)"
+done
