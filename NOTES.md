@@ -16,3 +16,17 @@
 5. I win if I name the stray, and only then. The game calls it proved only if no other answer fits
    what I was told.
 6. The stack stays hidden until the end, and every ending shows it, with reasoning that's sound.
+
+## Other rules that a player would notice
+- A yam that you're handed comes from a trader on the waybill, and you see its plate and weight.
+- Each stallholder helps once. Asking again, or a mistyped line, costs nothing.
+- A call that can't be right (a waybill plate, or the number of a yam that you were handed) is
+  refused, and doesn't use up your one call.
+- A question that would overload you is refused with a warning. Only `insist` then drops the load,
+  and any other question withdraws the offer.
+- A right call that the clues didn't prove still wins, but the ending says that it was luck.
+- Whoever you ask first, a proof is still in reach. Later choices can lose it, and `hint` says so.
+- No proof takes fewer than three questions, or two on the easy level.
+- Hints are free.
+- The end of the input counts as `quit`. Every ending exits with 0, and a wrong option or unreadable
+  input with 2.
