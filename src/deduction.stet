@@ -40,7 +40,10 @@ spec fn Notebook.allows_start(self, yams: [Yam]) -> Bool {
 pub fn Notebook.find_stray(self, load: [Yam]) -> Answer? {
   claim (result is none) == load.all(yam => @waybill.has(yam))
   claim if result is some(stray) {
-    stray.place <= load.size and load[stray.place - 1] == stray.yam and not @waybill.has(stray.yam)
+    stray.place <= load.size
+      and load[stray.place - 1] == stray.yam
+      and not @waybill.has(stray.yam)
+      and load[..stray.place - 1].all(yam => @waybill.has(yam))
   }
 
   index = try load.find_where(yam => not @waybill.has(yam))
