@@ -21,6 +21,7 @@ const tries_per_notebook = 20
 
 // The same level and day always give the same puzzle.
 pub fn deal(level: Level, day: Int) -> Puzzle {
+  claim result.is_well_formed()
   claim result.shortest_route() is some(route) and result.is_proved_by(route)
 
   var rng = random.stream(day, Int(level))
@@ -60,6 +61,8 @@ fn is_fair(puzzle: Puzzle, level: Level) -> Bool {
 }
 
 fn propose_notebook(level: Level, edit rng: random.Rng) -> Notebook {
+  claim never panics  // So no trader is both on the waybill and a suspect.
+
   traders = rng.sample(Yam.all, level.customers + suspect_count)
   Notebook {
     waybill: traders[..level.customers].sorted_by(yam => Int(yam)),
@@ -69,6 +72,8 @@ fn propose_notebook(level: Level, edit rng: random.Rng) -> Notebook {
 
 // The gift comes from a trader on the waybill, so that it's never a second stray.
 fn propose_stall(keeper: Keeper, notebook: Notebook, edit rng: random.Rng) -> Stall {
+  claim notebook.waybill.has(result.gift)
+
   Stall {
     keeper,
     look: propose_look(keeper, notebook, edit rng),

@@ -4,6 +4,7 @@ import ./yams { Yam }
 
 // The porter set out with one yam from each trader on the waybill, and one from a suspect.
 pub data Notebook { waybill: List<Yam>, suspects: List<Yam> }
+  where suspects.all(yam => not waybill.has(yam))
 
 // The yams that the porter set out with, from the bottom up.
 pub type Load = List<Yam>
@@ -37,6 +38,21 @@ spec fn Notebook.allows_start(self, yams: [Yam]) -> Bool {
   }
 }
 
+// The rule above, as the porter was promised it: one yam from each trader on the waybill, and one
+// stray from a suspect.
+pub proof fn allowed_loads_have_one_stray(notebook: Notebook, load: [Yam]) {
+  require notebook.allows(load)
+  claim load.count(yam => not notebook.waybill.has(yam)) == 1
+  claim load.count(yam => notebook.suspects.has(yam)) == 1
+  claim every listed in notebook.waybill { load.count(yam => yam == listed) == 1 }
+
+  if load.find_where(yam => not notebook.waybill.has(yam)) is some(index) {
+    pigeonhole(load.without(index), yam => yam, notebook.waybill)
+  } else {
+    pigeonhole(load, yam => yam, notebook.waybill)
+  }
+}
+
 pub fn Notebook.find_stray(self, load: [Yam]) -> Answer? {
   claim (result is none) == load.all(yam => @waybill.has(yam))
   claim if result is some(stray) {
@@ -56,6 +72,10 @@ pub fn Notebook.possible_loads(self, heard: [Testimony] = []) -> List<Load> {
     if @allows(load) and heard.all(testimony => testimony.fits(load)) { result.has(load) }
   }
 
+  claim every load in result {
+    @allows(load) and heard.all(testimony => testimony.fits(load))
+  }
+
   fitting(@stackings(@load_height()), heard)
 }
 
@@ -64,6 +84,8 @@ fn Notebook.stackings(self, height: Size) -> List<Load> {
   claim every yams: Load {
     if yams.size == height and @allows_start(yams) { result.has(yams) }
   }
+
+  claim every yams in result { yams.size == height and @allows_start(yams) }
 
   if height == 0 { return [[]] }
   shorter = @stackings(height - 1)

@@ -15,6 +15,11 @@ pub type Game {
   pub readonly warned_about: Stall? = none,
   pub readonly ending: Ending? = none,
 }
+  claim @puzzle.is_well_formed()
+  // Exactly one yam in the stack is off the waybill, however many she has been handed.
+  claim (@puzzle.load + @asked.map(stall => stall.gift)).count(
+    yam => not @puzzle.notebook.waybill.has(yam)
+  ) == 1
   // She never carries more than she can.
   claim puzzles.weight(@asked) <= @puzzle.allowance
   // She's only warned about a yam that really is too heavy.
@@ -24,7 +29,12 @@ pub type Game {
   // The load only falls under a yam that she was warned about.
   claim if @ending is some(:dropped(stall)) { @warned_about == stall }
 
-pub fn Game.new(take puzzle: Puzzle) -> Game { Game { puzzle } }
+pub fn Game.new(take puzzle: Puzzle) -> Game {
+  proved require puzzle.is_well_formed()
+
+  proof deduction.allowed_loads_have_one_stray(puzzle.notebook, puzzle.load)
+  Game { puzzle }
+}
 
 pub fn Game.notebook(self) -> read Notebook { @puzzle.notebook }
 
@@ -53,6 +63,7 @@ pub fn Game.revealed(self) -> Puzzle {
 
 pub fn Game.ask(edit self, stall: Stall) -> Reply {
   require @ending is none
+  proved require @stalls().has(stall)
   claim @ending is none
   claim (result is :told)
     == (not (old @asked).has(stall) and stall.weight <= (old self).spare_kilos())

@@ -16,6 +16,11 @@ pub fn gifts(asked: [Stall]) -> List<Yam> { asked.map(stall => stall.gift) }
 
 pub fn weight(asked: [Stall]) -> Int { asked.sum(stall => stall.weight) }
 
+// The load is one that the notebook allows, and no gift could be taken for a stray.
+pub spec fn Puzzle.is_well_formed(self) -> Bool {
+  @notebook.allows(@load) and every stall in @stalls { @notebook.waybill.has(stall.gift) }
+}
+
 pub fn Puzzle.stray(self) -> Answer {
   @notebook.find_stray(@load) else panic("every load is dealt with a stray")
 }
