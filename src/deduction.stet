@@ -125,5 +125,23 @@ pub fn Notebook.verdict(self, heard: [Testimony]) -> Answer? {
     }
   }
 
-  @agreed_answer(@possible_loads(heard))
+  // Without a verdict, whichever load fits, another that fits has a different stray.
+  claim if result is none {
+    every load: Load {
+      if @allows(load) and heard.all(testimony => testimony.fits(load)) {
+        any other: Load {
+          @allows(other)
+            and heard.all(testimony => testimony.fits(other))
+            and @find_stray(other) != @find_stray(load)
+        }
+      }
+    }
+  }
+
+  loads = @possible_loads(heard)
+  prove every load in loads { @find_stray(load) is not none } by {
+    allowed_loads_have_one_stray(self, load)
+  }
+
+  @agreed_answer(loads)
 }

@@ -84,21 +84,30 @@ pub fn Game.ask(edit self, stall: Stall) -> Reply {
 // Takes the yam that she was just warned about, and does nothing if there was no warning.
 pub fn Game.insist(edit self) {
   require @ending is none
+  claim @ending == if @warned_about is some(stall) { :dropped(stall) } else { none }
 
   if @warned_about is some(stall) { @ending = :dropped(stall) }
 }
 
 pub fn Game.call(edit self, answer: Answer) {
   require @ending is none
+
+  // She wins just when the yam at that place is that trader's, and isn't on the waybill.
+  claim (@ending is some(:proved | :guessed))
+    == (@puzzle.load.get(answer.place - 1) == answer.yam
+      and not @puzzle.notebook.waybill.has(answer.yam))
   claim (@ending is some(:proved | :guessed))
     == (@puzzle.notebook.find_stray(@puzzle.load) == answer)
-  claim if @ending is some(:proved) {
-    every load: Load {
-      if @puzzle.notebook.allows(load) and @heard().all(testimony => testimony.fits(load)) {
-        @puzzle.notebook.find_stray(load) == answer
-      }
+
+  // It's proved just when it's the stray of every load that fits what she was told.
+  claim (@ending is some(:proved)) == every load: Load {
+    if @puzzle.notebook.allows(load) and @heard().all(testimony => testimony.fits(load)) {
+      @puzzle.notebook.find_stray(load) == answer
     }
   }
+
+  claim @ending is some(:proved | :guessed) or @ending == :wrong(answer)
+  claim @asked == old @asked
 
   @ending = if answer != @puzzle.stray() {
     :wrong(answer)
