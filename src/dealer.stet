@@ -24,6 +24,20 @@ pub fn deal(level: Level, day: Int) -> Puzzle {
   claim result.is_well_formed()
   claim result.shortest_route() is some(route) and result.is_proved_by(route)
 
+  // Whoever is asked first, some route that starts there is a proof.
+  claim every first in result.stalls {
+    any route: List<Stall> { route.first() == first and result.is_proof(route) }
+  }
+
+  // No proof takes fewer than three questions, or two on the easy level.
+  claim every route: List<Stall> {
+    if result.is_proof(route) {
+      route.size >= if level is :easy { 2 } else { 3 }
+    }
+  }
+
+  claim result.stalls.map(stall => stall.keeper) == Keeper.all
+
   var rng = random.stream(day, Int(level))
   loop {
     notebook = propose_notebook(level, edit rng)
@@ -54,6 +68,9 @@ fn is_forgiving(puzzle: Puzzle, level: Level, loads: [Load], edit rng: random.Rn
 
 // The first question is asked blind, so no choice of it may put the proof out of reach.
 fn is_fair(puzzle: Puzzle, level: Level) -> Bool {
+  proved require puzzle.is_well_formed()
+  proved require every stall in puzzle.stalls { stall.weight <= puzzle.allowance }
+
   route = puzzle.shortest_route() else return false
   if not puzzle.is_proved_by(route) { panic("the search returned a route that isn't a proof") }
   route.size >= level.questions
@@ -72,7 +89,7 @@ fn propose_notebook(level: Level, edit rng: random.Rng) -> Notebook {
 
 // The gift comes from a trader on the waybill, so that it's never a second stray.
 fn propose_stall(keeper: Keeper, notebook: Notebook, edit rng: random.Rng) -> Stall {
-  claim notebook.waybill.has(result.gift)
+  claim result.keeper == keeper and notebook.waybill.has(result.gift) and result.weight <= 4
 
   Stall {
     keeper,

@@ -26,3 +26,19 @@ test "a day always has the same puzzle, and the next day has another" {
   expect deal(:usual, 7) == deal(:usual, 7)
   expect deal(:usual, 7) != deal(:usual, 8)
 }
+
+test "no proof takes fewer than three questions, or two on the easy level" {
+  level = each(Level.all)
+  puzzle = deal(level, each(1..=8))
+  loads = puzzle.notebook.possible_loads()
+  for first in puzzle.stalls {
+    expect_unsettled(puzzle, loads, [first])
+    if level == :easy { continue }
+    for second in puzzle.unasked([first]) { expect_unsettled(puzzle, loads, [first, second]) }
+  }
+}
+
+fn expect_unsettled(puzzle: Puzzle, loads: [Load], route: [Stall]) {
+  fitting = deduction.fitting(loads, puzzle.heard(route))
+  expect fitting.any(load => puzzle.notebook.find_stray(load) != puzzle.stray())
+}

@@ -55,6 +55,7 @@ pub proof fn allowed_loads_have_one_stray(notebook: Notebook, load: [Yam]) {
 
 pub fn Notebook.find_stray(self, load: [Yam]) -> Answer? {
   claim (result is none) == load.all(yam => @waybill.has(yam))
+  claim if @allows(load) { result is not none } by { allowed_loads_have_one_stray(self, load) }
   claim if result is some(stray) {
     stray.place <= load.size
       and load[stray.place - 1] == stray.yam
@@ -138,10 +139,5 @@ pub fn Notebook.verdict(self, heard: [Testimony]) -> Answer? {
     }
   }
 
-  loads = @possible_loads(heard)
-  prove every load in loads { @find_stray(load) is not none } by {
-    allowed_loads_have_one_stray(self, load)
-  }
-
-  @agreed_answer(loads)
+  @agreed_answer(@possible_loads(heard))
 }

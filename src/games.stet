@@ -15,7 +15,7 @@ pub type Game {
   pub readonly warned_about: Stall? = none,
   pub readonly ending: Ending? = none,
 }
-  claim @puzzle.is_well_formed()
+  claim @puzzle.is_well_formed() and @puzzle.can_walk(@asked)
   // Exactly one yam in the stack is off the waybill, however many she has been handed.
   claim (@puzzle.load + @asked.map(stall => stall.gift)).count(
     yam => not @puzzle.notebook.waybill.has(yam)
@@ -51,6 +51,15 @@ pub fn Game.affordable(self) -> List<Stall> { @puzzle.affordable(@asked) }
 pub fn Game.heard(self) -> List<Testimony> { @puzzle.heard(@asked) }
 
 pub fn Game.hint(self) -> Hint {
+  claim (result is :heard_enough) == @puzzle.is_proof(@asked)
+  claim (result is :out_of_reach)
+    == not any route: List<Stall> { @asked.is_prefix_of(route) and @puzzle.is_proof(route) }
+  claim if result is :ask(stall) {
+    any route: List<Stall> {
+      (@asked + [stall]).is_prefix_of(route) and @puzzle.is_proof(route)
+    }
+  }
+
   route = @puzzle.shortest_route(@asked) else return :out_of_reach
   if route.first() is some(stall) { :ask(stall) } else { :heard_enough }
 }

@@ -17,6 +17,8 @@ type Finding = one_of(List<Yam>) | none_of(List<Yam>)
 
 // If the player's own clues fell short, this explains a route that wouldn't have.
 pub fn explain(puzzle: Puzzle, asked: [Stall]) -> Text {
+  proved require puzzle.is_well_formed() and puzzle.can_walk(asked)
+
   open = open_answers(puzzle.notebook, puzzle.notebook.possible_loads(puzzle.heard(asked)))
   if open.size == 1 { return argument(puzzle, asked, "Your clues were enough.") }
 
