@@ -48,9 +48,26 @@ pub fn Clue.is_true_of(self, stack: [Yam]) -> Bool {
   }
 }
 
+// The clue settles this question, and isn't about some other mark or place.
+pub spec fn Clue.answers(self, look: Look) -> Bool {
+  match look {
+    :bottom(mark) => self == :at(1, mark) or self == :not_at_bottom(mark)
+    :place(place, feature) => self is :at(at, seen) and at == place and seen.feature == feature
+    :count(mark) => self is :count(counted, _) and counted == mark
+    :low_count(mark) => self is :low_count(counted, _) and counted == mark
+    :lowest(mark) => self == :count(mark, 0) or (self is :lowest(seen, _) and seen == mark)
+    :highest(mark) => self == :count(mark, 0) or (self is :highest(seen, _) and seen == mark)
+    :beneath(upper, lower) => self == :above_two(upper, lower)
+      or self == :above_one(upper, lower)
+      or self == :never_above(upper, lower)
+    :touching(one, other) => self == :touching(one, other) or self == :apart(one, other)
+  }
+}
+
 // Returns what a stallholder says after looking at the stack.
 pub fn Look.glimpse(self, stack: [Yam]) -> Clue {
   claim result.is_true_of(stack)
+  claim result.answers(self)
 
   match self {
     :bottom(mark) => if shows_at(stack, 1, mark) { :at(1, mark) } else { :not_at_bottom(mark) }

@@ -26,6 +26,26 @@ test "a clue means just what its sentence says" (stack: Stack, mark: Mark, other
   }
 }
 
+fn every_look(mark: Mark, other: Mark, height: Size) -> List<Look> {
+  var looks: List<Look> = [
+    :bottom(mark),
+    :count(mark),
+    :low_count(mark),
+    :lowest(mark),
+    :highest(mark),
+    :beneath(mark, other),
+    :touching(mark, other),
+  ]
+  for place in 1..=height { looks.push(:place(place, mark.feature)) }
+  looks
+}
+
+test "a stallholder answers the question that's on offer" (stack: Stack, mark: Mark, other: Mark) {
+  for look in every_look(mark, other, stack.size) {
+    expect plain_english.is_answer(look.glimpse(stack).sentence(), look.topic())
+  }
+}
+
 // Baffour's and Lariba's are smooth and muddy, and Akosua's is forked, bristled and red.
 fn said(look: Look) -> Text {
   look.glimpse([:baffour, :lariba, :akosua, :kwame]).sentence()

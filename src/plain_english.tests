@@ -23,6 +23,47 @@ pub fn true_sentences(stack: [Text]) -> List<Text> {
   said
 }
 
+// Whether the sentence is a direct answer to a topic, such as "if red lies just above forked".
+pub fn is_answer(sentence: Str, topic: Str) -> Bool {
+  match topic.words().list() {
+    ["if", "the", "bottom", "one", "is", mark] =>
+      sentence == "The bottom one is {mark}." or sentence == "Nothing {mark} touches the bottom."
+    ["the", feature, "of", "number", place] => {
+      subject = if place == "1" { "The bottom one" } else { "Number {place}" }
+      marks_of(feature).any(mark => sentence == "{subject} is {mark}.")
+    }
+    ["how", "many", "in", "all", "are", mark] =>
+      with_any_number(n => sentence == counted(n, "Nothing", "in the whole stack", mark))
+    ["how", "many", "of", "1", "to", "3", "are", mark] =>
+      with_any_number(n => sentence == counted(n, "None", "of the bottom three", mark))
+    ["where", "the", end, mark, "one", "is"] => sentence == "Nothing in the whole stack is {mark}."
+      or with_any_number(n => sentence == "The {end} {mark} one is number {n}.")
+    ["if", upper, "lies", "just", "above", lower] => sentence
+        == "A {upper} one lies just above two {lower} ones."
+      or is_yes_or_no(sentence, "{upper} one lies just above a {lower} one.")
+    ["if", one, "touches", other] => is_yes_or_no(sentence, "{one} one touches a {other} one.")
+    else => false
+  }
+}
+
+fn marks_of(feature: Str) -> List<Text> {
+  match feature {
+    "toe" => ["forked", "blunt"]
+    "shoulder" => ["bristled", "smooth"]
+    "earth" => ["red", "muddy", "sandy"]
+    else => []
+  }
+}
+
+// No stack is taller than six yams and eight gifts.
+fn with_any_number(holds: fn(Int) -> Bool) -> Bool {
+  any n in 0..=14 { holds(n) }
+}
+
+fn is_yes_or_no(sentence: Str, rest: Str) -> Bool {
+  sentence == "A {rest}" or sentence == "No {rest}"
+}
+
 fn places_of(stack: [Text], mark: Str) -> List<Int> {
   var places = List<Int>()
   for index, yam in stack {

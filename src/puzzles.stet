@@ -51,6 +51,8 @@ pub fn Puzzle.heard(self, asked: [Stall]) -> List<Testimony> {
     testimony.on_top == gifts(asked[..turn]) and testimony.fits(@load)
   }
 
+  claim every turn, testimony in result { testimony.clue.answers(asked[turn].look) }
+
   List.filled_by(asked.size, turn => @testimony(asked[..turn], asked[turn]))
 }
 
