@@ -40,16 +40,40 @@ pub fn explain(puzzle: Puzzle, asked: [Stall]) -> Text {
 
 // Says whether the player could have known that a wrong call was wrong.
 pub fn judge_wrong_call(puzzle: Puzzle, asked: [Stall], called: Answer) -> Text {
-  heard = puzzle.heard(asked)
-  loads =
-    puzzle.notebook.possible_loads().filter(load => puzzle.notebook.find_stray(load) == called)
-  for turn, stall in asked {
-    if deduction.fitting(loads, heard[..turn + 1]).is_empty() {
-      return "Your call was already ruled out once {stall.keeper.title} had spoken."
-    }
+  turn = turn_that_ruled_out(puzzle.notebook, puzzle.heard(asked), called)
+    else return "Your call fit all that you'd heard, but it wasn't the only one that did."
+  "Your call was already ruled out once {asked[turn].keeper.title} had spoken."
+}
+
+// Some load that has this answer fits all of the testimony at once.
+spec fn could_be_right(notebook: Notebook, heard: [Testimony], answer: Answer) -> Bool {
+  any load: Load {
+    notebook.allows(load)
+      and notebook.find_stray(load) == answer
+      and every testimony in heard { testimony.fits(load) }
+  }
+}
+
+// Returns the first turn whose clue, together with those before it, leaves no room for the call.
+fn turn_that_ruled_out(notebook: Notebook, heard: [Testimony], called: Answer) -> Size? {
+  claim if result is some(turn) {
+    turn < heard.size and not could_be_right(notebook, heard[..turn + 1], called)
   }
 
-  "Your call fit all that you'd heard, but it wasn't the only one that did."
+  claim if could_be_right(notebook, [], called) {
+    could_be_right(notebook, heard[..result else heard.size], called)
+  }
+
+  loads = notebook.possible_loads().filter(load => notebook.find_stray(load) == called)
+  for turn in 0..heard.size {
+    invariant if could_be_right(notebook, [], called) {
+      could_be_right(notebook, heard[..turn], called)
+    }
+
+    if deduction.fitting(loads, heard[..turn + 1]).is_empty() { return turn }
+  }
+
+  none
 }
 
 fn argument(puzzle: Puzzle, route: [Stall], preface: Str) -> Text {
@@ -68,11 +92,46 @@ fn argument(puzzle: Puzzle, route: [Stall], preface: Str) -> Text {
   sections(parts)
 }
 
+spec fn is_argument(notebook: Notebook, taken: [Step]) -> Bool {
+  every index, step in taken {
+    leaves(notebook, taken[..index], step.before)
+      and leaves(notebook, taken[..index + 1], step.after)
+  }
+}
+
+// These are all the loads that the notebook and the quoted clues allow, and no others.
+spec fn leaves(notebook: Notebook, quoted: [Step], loads: [Load]) -> Bool {
+  every load: Load {
+    loads.has(load)
+      == (notebook.allows(load) and every step in quoted { step.testimony.fits(load) })
+  }
+}
+
 // Takes the most telling clue each time, as a solver would, and stops when the answer is settled.
 fn steps(puzzle: Puzzle, route: [Stall]) -> List<Step> {
+  // Each step quotes what its stallholder says on the route.
+  claim every step in result {
+    any turn in 0..route.size {
+      step.keeper == route[turn].keeper
+        and step.testimony == puzzle.testimony(route[..turn], route[turn])
+    }
+  }
+
+  // A step leaves just the loads that fit the clues quoted so far, and the last leaves one answer.
+  claim is_argument(puzzle.notebook, result)
+  claim if result.last() is some(step) { puzzle.notebook.agreed_answer(step.after) is not none }
+
   heard = puzzle.heard(route)
   var loads = puzzle.notebook.possible_loads(), taken = List<Step>()
   while puzzle.notebook.agreed_answer(loads) is none {
+    invariant leaves(puzzle.notebook, taken, loads) and is_argument(puzzle.notebook, taken)
+    invariant if taken.last() is some(step) { step.after == loads }
+    invariant every step in taken {
+      any turn in 0..route.size {
+        step.keeper == route[turn].keeper and step.testimony == heard[turn]
+      }
+    }
+
     turn = heard.find_min_by(testimony => loads.count(load => testimony.fits(load)))
       else panic("a proof has a clue")
     after = deduction.fitting(loads, [heard[turn]])
@@ -103,6 +162,17 @@ fn findings(notebook: Notebook, step: Step) -> Text {
 
 // Says what the yam can be or what it no longer can, whichever is shorter.
 fn about_place(notebook: Notebook, step: Step, place: Place) -> Finding? {
+  // It's true of every load that the step leaves.
+  claim every load in step.after {
+    if notebook.allows(load) and place <= load.size {
+      match result {
+        some(:one_of(yams)) => yams.has(load[place - 1])
+        some(:none_of(yams)) => not yams.has(load[place - 1])
+        none => true
+      }
+    }
+  }
+
   possible = yams_at(notebook, step.after, place)
   ruled_out = yams_at(notebook, step.before, place).filter(yam => not possible.has(yam))
   if ruled_out.is_empty() { return none }

@@ -39,3 +39,14 @@ test "a wrong call is traced to the clue that ruled it out" {
   expect judge_wrong_call(puzzle(), [tetteh, yaw], called).contains("once Teacher Tetteh had")
   expect judge_wrong_call(puzzle(), [yaw], called).starts_with("Your call fit")
 }
+
+// With Kwame's at the bottom, either of these could be Lariba's forked one, but not both.
+test "two clues can rule out a call that fits each of them" {
+  second = Stall { ..yaw, look: :place(2, :toe) }
+  third = Stall { ..tetteh, look: :place(3, :toe) }
+  market = Puzzle { ..puzzle(), stalls: [second, third] }
+  called = Answer { place: 1, yam: :kwame }
+  expect judge_wrong_call(market, [each(second, third)], called).starts_with("Your call fit")
+  expect judge_wrong_call(market, [second, third], called).contains("once Teacher Tetteh had")
+  expect judge_wrong_call(market, [third, second], called).contains("once Yaw had")
+}
