@@ -3,10 +3,14 @@
 
 const marks: List<Text> = ["forked", "blunt", "bristled", "smooth", "red", "muddy", "sandy"]
 
-// Lists every sentence that's true of the stack.
-pub fn true_sentences(stack: [Text]) -> List<Text> {
+pub fn is_true(sentence: Str, stack: [Text]) -> Bool {
+  true_sentences(stack, marks.filter(mark => sentence.contains(mark))).has(sentence)
+}
+
+// Lists every sentence about these marks that's true of the stack.
+pub fn true_sentences(stack: [Text], about: [Text] = marks) -> List<Text> {
   var said = List<Text>()
-  for mark in marks {
+  for mark in about {
     places = places_of(stack, mark)
     for place in places {
       said.push(if place == 1 { "The bottom one is {mark}." } else { "Number {place} is {mark}." })
@@ -17,7 +21,7 @@ pub fn true_sentences(stack: [Text]) -> List<Text> {
     if places.max() is some(place) { said.push("The highest {mark} one is number {place}.") }
     said.push(counted(places.size, "Nothing", "in the whole stack", mark))
     said.push(counted(places.count(place => place <= 3), "None", "of the bottom three", mark))
-    for other in marks { said.append(about_neighbors(stack, mark, other)) }
+    for other in about { said.append(about_neighbors(stack, mark, other)) }
   }
 
   said

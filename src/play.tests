@@ -9,6 +9,16 @@ fn expect_tidy(printed: Str) {
   expect printed.is_ascii() and printed.lines().all(line => line.size <= 78)
 }
 
+fn read_notes(edit game: Game) -> referee.Referee { referee.read(respond(edit game, "look")) }
+
+// Returns whether she was warned off.
+fn visit(edit game: Game, keeper: Keeper) -> Bool {
+  before = read_notes(edit game)
+  reply = respond(edit game, "ask {keeper.name}")
+  expect_tidy(reply)
+  before.expect_fair_reply(keeper.short_name(), reply, read_notes(edit game))
+}
+
 test "whoever is asked, the clues are true and the call is judged fairly" (
   day: Day,
   visits: Visits,
@@ -17,7 +27,7 @@ test "whoever is asked, the clues are true and the call is judged fairly" (
   set_time_limit(120s)
   var game = Game(dealer.deal(:easy, day))
   expect_tidy(begin(game))
-  for keeper in visits { expect_tidy(respond(edit game, "ask {keeper.name}")) }
+  for keeper in visits { _ = visit(edit game, keeper) }
 
   notes = referee.read(respond(edit game, "look"))
   expect notes.remarks.size == notes.gifts.size
