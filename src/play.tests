@@ -1,5 +1,8 @@
 // Whole games, judged by a referee who sees only the printed lines.
+import random
 import ./dealer { Level }
+import ./inquest { Finish }
+import ./puzzles { Puzzle }
 import ./referee
 
 type Day = Int where 1 <= it <= 1000
@@ -45,6 +48,68 @@ test "whoever is asked, the clues are true and the call is judged fairly" (
   expect ending.replace("\n", " ").contains("NOT PROVED.") == (is_right and open.size > 1)
   expect ending.contains("Your clues were enough.") == (open.size == 1)
   expect_sound(ending, stack)
+}
+
+// An open call is one that fits the clues, and a wild one is any that the mate would accept.
+type Plan = open_call | wild_call | drop | quit
+
+// Goes to these stalls, ends the game as planned, and has the referee judge it all.
+fn play_out(puzzle: Puzzle, visits: [Keeper], plan: Plan, choice: Size) {
+  var game = Game(puzzle)
+  for keeper in visits { _ = visit(edit game, keeper) }
+  finish = choose_finish(edit game, plan, choice)
+  notes = read_notes(edit game)
+  ending = respond(edit game, match finish {
+    :call(call) => "name {call}"
+    :drop(_) => "insist"
+    :quit => "quit"
+  })
+
+  expect game.ending is not none
+  expect_tidy(ending)
+  inquest.expect_fair_ending(notes, finish, ending)
+}
+
+fn choose_finish(edit game: Game, plan: Plan, choice: Size) -> Finish {
+  notes = read_notes(edit game)
+  calls = match plan {
+    :open_call => notes.open_calls()
+    :wild_call => notes.calls_for(notes.all_loads())
+    :drop => {
+      for keeper in Keeper.all {
+        if visit(edit game, keeper) { return :drop(keeper.short_name()) }
+      }
+
+      // On a rare hard day, she can carry every yam in the market.
+      return :quit
+    }
+    :quit => return :quit
+  }
+
+  :call(calls[choice % calls.size])
+}
+
+test "on any level, a game is fair however it ends" (
+  level: Level,
+  day: Day,
+  visits: Visits,
+  plan: Plan,
+  choice: u8,
+) {
+  set_time_limit(120s)
+  play_out(dealer.deal(level, day), visits, plan, choice)
+}
+
+// Generated visits tend to be few or repeated, so these go to one more stall each time.
+test "on every level, each kind of ending is fair after few questions and after many" {
+  set_time_limit(120s)
+  level = each(Level.all)
+  plan = each(Plan.all)
+  puzzle = dealer.deal(level, 1 + Int(plan))
+  var rng = random.stream(Int(level), Int(plan))
+  for count in 0..=6 {
+    play_out(puzzle, rng.sample(Keeper.all, count), plan, rng.below(100))
+  }
 }
 
 // Checks each finding such as "Numbers 1 and 2 can't be A or K" against the real stack.
