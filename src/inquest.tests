@@ -1,12 +1,13 @@
 // The referee's check of an ending: what happened, what the stack was, and who could have known.
 // Like the referee, it calls none of the game's code.
+import ./reasoning_review { Review }
 import ./referee { Referee, unwrapped }
 
 // How the player ended the game. A call is written as in "3 A".
 pub type Finish = call(Text) | drop(name: Text) | quit
 
-// `notes` are from just before the end.
-pub fn expect_fair_ending(notes: Referee, finish: Finish, ending: Str) {
+// `market` was read before anyone was asked, and `notes` just before the end.
+pub fn expect_fair_ending(market: Referee, notes: Referee, finish: Finish, ending: Str) {
   sections = ending.split_text("\n\n").list()
   load = expect_stack(notes, sections[1])
   [answer] = notes.calls_for([load]) else panic("one load has one answer")
@@ -17,6 +18,9 @@ pub fn expect_fair_ending(notes: Referee, finish: Finish, ending: Str) {
   } else {
     expect sections[2].starts_with("THE REASONING")
   }
+
+  reasoning = ending.cut_text("THE REASONING\n").1 else panic("no reasoning in {ending}")
+  Review { notes, market, load }.expect_sound(reasoning)
 }
 
 // Checks every row of the revealed stack, and returns the load that she set out with.

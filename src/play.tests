@@ -22,43 +22,18 @@ fn visit(edit game: Game, keeper: Keeper) -> Bool {
   before.expect_fair_reply(keeper.short_name(), reply, read_notes(edit game))
 }
 
-test "whoever is asked, the clues are true and the call is judged fairly" (
-  day: Day,
-  visits: Visits,
-  choice: u8,
-) {
-  set_time_limit(120s)
-  var game = Game(dealer.deal(:easy, day))
-  expect_tidy(begin(game))
-  for keeper in visits { _ = visit(edit game, keeper) }
-
-  notes = referee.read(respond(edit game, "look"))
-  expect notes.remarks.size == notes.gifts.size
-  open = notes.open_calls()
-  call = open[Int(choice) % open.size]
-  ending = respond(edit game, "name {call}")
-  expect_tidy(ending)
-
-  stack = referee.revealed_stack(ending)
-  expect notes.is_all_true_of(stack)
-  expect stack[notes.waybill.size + 1..] == notes.gifts
-  [stray] = stack.filter(letter => not notes.waybill.has(letter)) else panic("not one stray")
-  is_right = call == referee.call_for(stack, stray)
-  expect ending.contains("WRONG.") == not is_right
-  expect ending.replace("\n", " ").contains("NOT PROVED.") == (is_right and open.size > 1)
-  expect ending.contains("Your clues were enough.") == (open.size == 1)
-  expect_sound(ending, stack)
-}
-
 // An open call is one that fits the clues, and a wild one is any that the mate would accept.
 type Plan = open_call | wild_call | drop | quit
 
 // Goes to these stalls, ends the game as planned, and has the referee judge it all.
 fn play_out(puzzle: Puzzle, visits: [Keeper], plan: Plan, choice: Size) {
   var game = Game(puzzle)
+  expect_tidy(begin(game))
+  market = read_notes(edit game)
   for keeper in visits { _ = visit(edit game, keeper) }
   finish = choose_finish(edit game, plan, choice)
   notes = read_notes(edit game)
+  hint = referee.unwrapped(respond(edit game, "hint"))
   ending = respond(edit game, match finish {
     :call(call) => "name {call}"
     :drop(_) => "insist"
@@ -67,7 +42,13 @@ fn play_out(puzzle: Puzzle, visits: [Keeper], plan: Plan, choice: Size) {
 
   expect game.ending is not none
   expect_tidy(ending)
-  inquest.expect_fair_ending(notes, finish, ending)
+  inquest.expect_fair_ending(market, notes, finish, ending)
+
+  // The reasoning has been checked, so the last hint has to agree with it.
+  told = referee.unwrapped(ending)
+  expect hint.contains("You've heard enough.") == told.contains("Your clues were enough.")
+  expect hint.contains("no questions that you can afford")
+    == (told.contains("Going to just") and not notes.remarks.is_empty())
 }
 
 fn choose_finish(edit game: Game, plan: Plan, choice: Size) -> Finish {
@@ -87,6 +68,15 @@ fn choose_finish(edit game: Game, plan: Plan, choice: Size) -> Finish {
   }
 
   :call(calls[choice % calls.size])
+}
+
+test "whoever is asked, the clues are true and the call is judged fairly" (
+  day: Day,
+  visits: Visits,
+  choice: u8,
+) {
+  set_time_limit(120s)
+  play_out(dealer.deal(:easy, day), visits, :open_call, choice)
 }
 
 test "on any level, a game is fair however it ends" (
@@ -112,32 +102,20 @@ test "on every level, each kind of ending is fair after few questions and after 
   }
 }
 
-// Checks each finding such as "Numbers 1 and 2 can't be A or K" against the real stack.
-fn expect_sound(ending: Str, stack: [Text]) {
-  sentences =
-    ending.words().list().join(" ").split('.').map(sentence => sentence.trim_chars(punctuation))
-  for sentence in sentences.filter(sentence => sentence.starts_with("Number")) {
-    (subject, some(yams)) = sentence.cut_text(" be ") else continue
-    for place in subject.words().filter_map(word => word.trim_chars(",").to_int()) {
-      expect yams.contains(stack[place - 1]) != subject.ends_with("can't")
-    }
-  }
-}
-
-const punctuation = ascii_set("\" ")
-
 test "following the hints always gives the referee a proof" {
   set_time_limit(120s)
   var game = Game(dealer.deal(each(Level.all), each(1..=2)))
+  market = read_notes(edit game)
   while respond(edit game, "hint").cut_text("instinct says ").1 is some(name) {
     reply = respond(edit game, "ask {name}")
     expect reply.replace("\n", " ").contains("Up goes")
   }
 
-  [call] = referee.read(respond(edit game, "look")).open_calls() else panic("there's no proof")
+  notes = read_notes(edit game)
+  [call] = notes.open_calls() else panic("there's no proof")
   ending = respond(edit game, "name {call}")
   expect ending.replace("\n", " ").contains("invoice. PROVED.")
-  expect_sound(ending, referee.revealed_stack(ending))
+  inquest.expect_fair_ending(market, notes, :call(call), ending)
 }
 
 test "the help and the notebook fit the terminal" {
