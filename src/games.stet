@@ -50,6 +50,17 @@ pub fn Game.affordable(self) -> List<Stall> { @puzzle.affordable(@asked) }
 
 pub fn Game.heard(self) -> List<Testimony> { @puzzle.heard(@asked) }
 
+// The two games differ only in the load, and the porter has heard nothing that tells them apart.
+pub spec fn Game.looks_like(self, other: Game) -> Bool {
+  identical(@puzzle.notebook, other.puzzle.notebook)
+    and identical(@puzzle.stalls, other.puzzle.stalls)
+    and @puzzle.allowance == other.puzzle.allowance
+    and identical(@asked, other.asked)
+    and identical(@warned_about, other.warned_about)
+    and identical(@ending, other.ending)
+    and identical(@heard(), other.heard())
+}
+
 pub fn Game.hint(self) -> Hint {
   claim (result is :heard_enough) == @puzzle.is_proof(@asked)
   claim (result is :out_of_reach)
@@ -66,6 +77,7 @@ pub fn Game.hint(self) -> Hint {
 
 pub fn Game.revealed(self) -> Puzzle {
   require @ending is not none
+  proved require @ending is not none
 
   @puzzle
 }
@@ -77,7 +89,8 @@ pub fn Game.ask(edit self, stall: Stall) -> Reply {
   claim (result is :told)
     == (not (old @asked).has(stall) and stall.weight <= (old self).spare_kilos())
   claim @asked == if result is :told { old @asked + [stall] } else { old @asked }
-  claim (@warned_about is not none) == (result is :too_heavy)
+  claim @warned_about == if result is :too_heavy { stall } else { none }
+  claim (result is :already_asked) == (old @asked).has(stall)
 
   @warned_about = none
   if @asked.has(stall) { return :already_asked }

@@ -1,8 +1,11 @@
 // Turns each line that the player types into a move, and returns what to print.
-import ./commands
+part secrecy
+
+import ./commands { Command }
 import ./games { Game }
 import ./keepers { Keeper }
 import ./layout { sections }
+import ./puzzles { Stall }
 import ./screens
 import ./story
 
@@ -17,6 +20,10 @@ pub fn respond(edit game: Game, line: Str) -> Text {
     return layout.paragraph(mistake.message)
   }
 
+  obey(edit game, command)
+}
+
+fn obey(edit game: Game, command: Command) -> Text {
   match command {
     :look => return screens.look(game)
     :notebook => return screens.notebook(game)

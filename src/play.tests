@@ -122,3 +122,33 @@ test "the help and the notebook fit the terminal" {
   var game = Game(dealer.deal(:hard, 1))
   expect_tidy(respond(edit game, each("help", "notebook", "hint", "name 1 z", "quit")))
 }
+
+// What's printed before the ending. A hint is left out, since its advice does depend on the load.
+fn transcript(puzzle: Puzzle, visits: [Keeper]) -> List<Text> {
+  var game = Game(puzzle), printed: List<Text> = [begin(game)]
+  calls = puzzle.notebook.yams().map(yam => "name 9 {yam.name}")
+    + puzzle.notebook.waybill.map(yam => "name 1 {yam.name}")
+  for keeper in visits {
+    for line in calls + ["dance", "help", "notebook", "look", "ask {keeper.name}"] {
+      printed.push(respond(edit game, line))
+    }
+  }
+
+  printed
+}
+
+test "until the end, loads that bring the same clues print the same lines" (
+  day: Day,
+  visits: Visits,
+) {
+  set_time_limit(120s)
+  puzzle = dealer.deal(:easy, day)
+  var game = Game(puzzle)
+  for keeper in visits { _ = respond(edit game, "ask {keeper.name}") }
+  twins = puzzle.notebook.possible_loads()
+    .map(load => Puzzle { ..puzzle, load })
+    .filter(twin => twin.heard(game.asked) == game.heard())
+  printed = transcript(puzzle, visits)
+  var rng = random.new(day)
+  for twin in rng.sample(twins, 4) { expect transcript(twin, visits) == printed }
+}

@@ -1,10 +1,11 @@
 // What the player sees while the game is on.
 import unicode
 import ./column
+import ./deduction { Testimony }
 import ./games { Game }
 import ./layout
 import ./plates
-import ./puzzles
+import ./puzzles { Stall }
 import ./yams { Yam }
 
 const picture_width = 36
@@ -46,7 +47,10 @@ pub fn notebook(game: Game) -> Text {
 
 pub fn look(game: Game) -> Text {
   var sections: List<Text> = [stack(game), neck(game)]
-  if not game.asked.is_empty() { sections.push(clues(game)) }
+  if not game.asked.is_empty() {
+    sections.push(clues(game.notebook().load_height(), game.asked, game.heard()))
+  }
+
   sections.push(stalls(game))
   layout.sections(sections)
 }
@@ -92,11 +96,11 @@ fn spare_room(game: Game) -> Text {
   }
 }
 
-fn clues(game: Game) -> Text {
+fn clues(load_height: Size, asked: [Stall], heard: [Testimony]) -> Text {
   var rows: List<Text> = ["YOU'VE HEARD"]
-  for turn, testimony in game.heard() {
-    height = game.notebook().load_height() + testimony.on_top.size
-    source = "{game.asked[turn].keeper.short_name()}, at {height} high:"
+  for turn, testimony in heard {
+    height = load_height + testimony.on_top.size
+    source = "{asked[turn].keeper.short_name()}, at {height} high:"
     rows.push("{source.pad_end(19)} {testimony.clue.sentence()}")
   }
 

@@ -66,6 +66,8 @@ pub fn hint(hint: Hint) -> Text {
 pub const nothing_to_insist_on = "Nobody is arguing with you."
 
 pub fn ending(game: Game, how: Ending) -> Text {
+  proved require game.ending == how
+
   puzzle = game.revealed()
   var parts: List<Text> = [paragraph(last_scene(how, puzzle.stray())), revealed_stack(game)]
   if how is :wrong(called) {
@@ -108,6 +110,8 @@ fn last_scene(how: Ending, stray: Answer) -> Text {
 }
 
 fn revealed_stack(game: Game) -> Text {
+  proved require game.ending is not none
+
   puzzle = game.revealed()
   stray = puzzle.stray()
   var rows: List<Text> = ["THE STACK"]

@@ -1,0 +1,60 @@
+// Proves that until the ending, what's printed depends on the load only through the clues and the
+// advice of a hint. Each proof compares two games that have different loads. Nothing here is
+// called.
+part of play
+
+pub proof fn opening_hides_the_load(one: Game, other: Game) {
+  require one.looks_like(other)
+  claim begin(one) == begin(other)
+
+  notebook_hides_the_load(one, other)
+  look_hides_the_load(one, other)
+  prove story.opening(one) == story.opening(other)
+}
+
+// Whatever the command, both games print the same reply, and still look alike afterward.
+pub fn reply_hides_the_load(edit one: Game, edit other: Game, command: Command) -> ProofOnly<Bool> {
+  proved require one.looks_like(other) and one.ending is none
+  claim result
+
+  if command is :hint and one.hint() != other.hint() { return proof_only(true) }
+  proof notebook_hides_the_load(one, other)
+  proof look_hides_the_load(one, other)
+  reply = obey(edit one, command)
+  other_reply = obey(edit other, command)
+  prove identical(one.asked, other.asked)
+  prove (one.ending is none) == (other.ending is none)
+  if one.ending is not none and other.ending is not none { return proof_only(true) }
+
+  // They may only part at a question that has just been given different answers.
+  if one.heard() != other.heard() { return proof_only(one.asked.size > (old one).asked.size) }
+  prove identical(one.warned_about, other.warned_about)
+  prove identical(one.heard(), other.heard())
+  prove one.looks_like(other)
+  proof look_hides_the_load(one, other)
+  prove if command is not :ask(_) { reply == other_reply }
+  prove if command is :ask(_) { reply == other_reply } by {
+    if command is :ask(keeper)
+        and one.stalls().first_where(stall => stall.keeper == keeper) is some(stall) {
+      visit_hides_the_load(one, other, stall)
+    }
+  }
+
+  proof_only(reply == other_reply and one.looks_like(other))
+}
+
+proof fn notebook_hides_the_load(one: Game, other: Game) {
+  require one.looks_like(other)
+  claim if screens.notebook(one) returns a and screens.notebook(other) returns b { a == b }
+}
+
+proof fn look_hides_the_load(one: Game, other: Game) {
+  require one.looks_like(other)
+  claim if screens.look(one) returns a and screens.look(other) returns b { a == b }
+}
+
+proof fn visit_hides_the_load(one: Game, other: Game, stall: Stall) {
+  require one.looks_like(other)
+  claim if story.visit(one, stall) returns a and story.visit(other, stall) returns b { a == b }
+  claim if story.warning(one, stall) returns a and story.warning(other, stall) returns b { a == b }
+}
