@@ -39,3 +39,7 @@ test "a plate draws and labels each mark" {
     ` red earth          muddy earth`,
   ]
 }
+
+test "no two traders' yams are drawn alike" {
+  expect Set.of(Yam.all.map(yam => plate(yam)[1..4].join("\n"))).size == Yam.all.size
+}

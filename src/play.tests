@@ -152,3 +152,14 @@ test "until the end, loads that bring the same clues print the same lines" (
   var rng = random.new(day)
   for twin in rng.sample(twins, 4) { expect transcript(twin, visits) == printed }
 }
+
+test "the opening and the notebook tell of the same yams as the key" {
+  var game = Game(dealer.deal(each(Level.all), each(1..=3)))
+  notes = read_notes(edit game)
+  notebook = respond(edit game, "notebook")
+  notes.expect_same_plates(notebook)
+  expect begin(game).contains(notebook)
+  expect referee.unwrapped(begin(game)).contains(
+    "The waybill says {notes.waybill.size} yams. Your neck, which is never wrong, says {notes.load_height()}."
+  )
+}

@@ -21,6 +21,7 @@ pub data Referee {
 }
 
 const key_column = 36
+const plate_width = 19
 
 // Reads what the `look` command prints, and checks that its warnings agree with its numbers.
 pub fn read(screen: Str) -> Referee {
@@ -91,6 +92,32 @@ pub fn Referee.marks_of(self, letter: Str) -> Text {
 }
 
 pub fn Referee.offer(self, name: Str) -> Offer? { @offers.first_where(offer => offer.name == name) }
+
+// Checks that the notebook has a plate for each yam in the key, under the right heading.
+pub fn Referee.expect_same_plates(self, notebook: Str) {
+  (waybill, some(suspects)) = notebook.cut_text("SUSPECTS") else panic("no suspects")
+  expect waybill.starts_with("ON THE WAYBILL")
+  expect plate_labels(waybill) == @waybill.map(letter => @labels_for(letter))
+  expect plate_labels(suspects) == @suspects.map(letter => @labels_for(letter))
+}
+
+fn Referee.labels_for(self, letter: Str) -> Text {
+  "[{letter}] {@owner(letter)}: {@marks_of(letter)}"
+}
+
+// Reads each plate's heading, and the first word of the three labels below its picture.
+fn plate_labels(page: Str) -> List<Text> {
+  var labels = List<Text>()
+  for shelf in page.split_text("\n\n").filter(section => section.starts_with("[")) {
+    rows = shelf.lines()
+    for column in 0..rows[0].size by plate_width {
+      cells = rows.map(row => "{row[column..].first_bytes(plate_width).trim()}")
+      labels.push("{cells[0]}: {cells[4..].map(cell => cell.cut(' ').0).join(", ")}")
+    }
+  }
+
+  labels
+}
 
 // Checks the reply to "ask NAME", given the notes from before it and after it. Returns whether it
 // was a warning.

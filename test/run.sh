@@ -11,6 +11,12 @@ tr '\n' ' ' < out | grep -qF 'invoice. PROVED.'
 { head -c 20000000 /dev/zero | tr '\0' 'y'; printf '\n\377\376\n'; } | "$PROGRAM" > out
 test "$(grep -c 'that got lost' out)" = 2
 
+# A folder can't be read as input.
+status=0
+"$PROGRAM" --level easy < . > out 2> errors || status=$?
+test "$status" = 2
+grep -q '^yam: ' errors
+
 for day in 0 -9223372036854775808 9223372036854775807; do
   "$PROGRAM" --level hard --day "$day" < /dev/null > out
   grep -qF 'THE STRAY' out
