@@ -84,6 +84,7 @@ pub fn Game.revealed(self) -> Puzzle {
 
 pub fn Game.ask(edit self, stall: Stall) -> Reply {
   require @ending is none
+  require @stalls().has(stall)
   proved require @stalls().has(stall)
   claim @ending is none
   claim (result is :told)
