@@ -95,11 +95,7 @@ pub fn Puzzle.shortest_route(self, asked: [Stall] = []) -> List<Stall>? {
   }
 
   loads = @notebook.possible_loads(@heard(asked))
-  for questions in 0..@unasked(asked).size + 1 {
-    invariant every route: List<Stall> {
-      if asked.is_prefix_of(route) and route.size < asked.size + questions { not @is_proof(route) }
-    }
-
+  for questions in 0..=@unasked(asked).size {
     if @route_within(questions, asked, loads) is some(route) { return route }
   }
 

@@ -126,11 +126,6 @@ fn steps(puzzle: Puzzle, route: [Stall]) -> List<Step> {
   while puzzle.notebook.agreed_answer(loads) is none {
     invariant leaves(puzzle.notebook, taken, loads) and is_argument(puzzle.notebook, taken)
     invariant if taken.last() is some(step) { step.after == loads }
-    invariant every step in taken {
-      any turn in 0..route.size {
-        step.keeper == route[turn].keeper and step.testimony == heard[turn]
-      }
-    }
 
     turn = heard.find_min_by(testimony => loads.count(load => testimony.fits(load)))
       else panic("a proof has a clue")

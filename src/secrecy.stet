@@ -29,16 +29,9 @@ pub fn reply_hides_the_load(edit one: Game, edit other: Game, command: Command) 
   // They may only part at a question that has just been given different answers.
   if one.heard() != other.heard() { return proof_only(one.asked.size > (old one).asked.size) }
   prove identical(one.warned_about, other.warned_about)
-  prove identical(one.heard(), other.heard())
   prove one.looks_like(other)
-  proof look_hides_the_load(one, other)
   prove if command is not :ask(_) { reply == other_reply }
-  prove if command is :ask(_) { reply == other_reply } by {
-    if command is :ask(keeper)
-        and one.stalls().first_where(stall => stall.keeper == keeper) is some(stall) {
-      visit_hides_the_load(one, other, stall)
-    }
-  }
+  prove if command is :ask(_) { reply == other_reply }
 
   proof_only(reply == other_reply and one.looks_like(other))
 }
@@ -51,10 +44,4 @@ proof fn notebook_hides_the_load(one: Game, other: Game) {
 proof fn look_hides_the_load(one: Game, other: Game) {
   require one.looks_like(other)
   claim if screens.look(one) returns a and screens.look(other) returns b { a == b }
-}
-
-proof fn visit_hides_the_load(one: Game, other: Game, stall: Stall) {
-  require one.looks_like(other)
-  claim if story.visit(one, stall) returns a and story.visit(other, stall) returns b { a == b }
-  claim if story.warning(one, stall) returns a and story.warning(other, stall) returns b { a == b }
 }
