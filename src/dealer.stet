@@ -81,6 +81,8 @@ fn propose_notebook(level: Level, edit rng: random.Rng) -> Notebook {
   claim never panics  // So no trader is both on the waybill and a suspect.
 
   traders = rng.sample(Yam.all, level.customers + suspect_count)
+
+  // allow(slow-guard): it compares three suspects with at most five yams, once for each notebook.
   Notebook {
     waybill: traders[..level.customers].sorted_by(yam => Int(yam)),
     suspects: traders[level.customers..].sorted_by(yam => Int(yam)),

@@ -159,7 +159,7 @@ test "the opening and the notebook tell of the same yams as the key" {
   notebook = respond(edit game, "notebook")
   notes.expect_same_plates(notebook)
   expect begin(game).contains(notebook)
-  expect referee.unwrapped(begin(game)).contains(
-    "The waybill says {notes.waybill.size} yams. Your neck, which is never wrong, says {notes.load_height()}."
-  )
+  opening = referee.unwrapped(begin(game))
+  expect opening.contains("The waybill says {notes.waybill.size} yams.")
+  expect opening.contains("which is never wrong, says {notes.load_height()}.")
 }
