@@ -7,6 +7,10 @@
   aren't warned that a question you can afford will leave too little neck for a proof, because
   choosing whom to ask is the game.
 - **When does the lorry leave?** There's no clock. It leaves when you call, drop the load or quit.
+- **May a hint look at the stack?** The spec has no hints. This one picks its advice by what the
+  stallholders would really say, so it can differ between two loads that fit the same clues. It
+  never names a yam or a place, but it's the one thing besides the clues that depends on the hidden
+  stack.
 
 ## Rules that must always hold
 1. Everyone tells the truth about the stack as it stands when they look.
@@ -24,6 +28,7 @@
   refused, and doesn't use up your one call.
 - A question that would overload you is refused with a warning. Only `insist` then drops the load,
   and any other question withdraws the offer.
+- The yam that brings the load down earns no clue, and isn't in the stack that the ending shows.
 - A right call that the clues didn't prove still wins, but the ending says that it was luck.
 - Whoever you ask first, a proof is still in reach. Later choices can lose it, and `hint` says so.
 - No proof takes fewer than three questions, or two on the easy level.
