@@ -22,6 +22,11 @@ test "after any first question a proof is in reach, but not by asking everyone" 
   }
 }
 
+test "she can't ask everyone, even on a day when every yam could have come out light" {
+  puzzle = deal(:hard, each(846, 4749))
+  expect puzzles.weight(puzzle.stalls) > puzzle.allowance
+}
+
 test "a day always has the same puzzle, and the next day has another" {
   expect deal(:usual, 7) == deal(:usual, 7)
   expect deal(:usual, 7) != deal(:usual, 8)
