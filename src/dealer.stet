@@ -36,6 +36,9 @@ pub fn deal(level: Level, day: Int) -> Puzzle {
     }
   }
 
+  // She has to choose whom to ask, since she can't carry everyone's yam.
+  claim result.stalls.sum(stall => stall.weight) > result.allowance
+
   claim result.stalls.map(stall => stall.keeper) == Keeper.all
 
   var rng = random.stream(day, Int(level))

@@ -61,8 +61,7 @@ fn choose_finish(edit game: Game, plan: Plan, choice: Size) -> Finish {
         if visit(edit game, keeper) { return :drop(keeper.short_name()) }
       }
 
-      // On a rare hard day, she can carry every yam in the market.
-      return :quit
+      panic("she carried every yam in the market")
     }
     :quit => return :quit
   }
