@@ -32,6 +32,7 @@
 - A right call that the clues didn't prove still wins, but the ending says that it was luck.
 - Whoever you ask first, a proof is still in reach. Later choices can lose it, and `hint` says so.
 - No proof takes fewer than three questions, or two on the easy level.
+- You can never afford to ask everyone.
 - Hints are free.
 - The end of the input counts as `quit`. Every ending exits with 0, and a wrong option or unreadable
   input with 2.

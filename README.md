@@ -50,9 +50,9 @@ stack. That this test and the clue's English mean the same is only tested, again
 
 **Checked on every deal,** by a search that's proved to find the shortest proof if there is one:
 whoever you ask first, some choice of questions proves the answer within your limit, and no proof
-takes fewer than three questions, or two on the easy level. It's proved that a puzzle which falls
-short is never dealt. That a deal finishes is only tested. The slowest of 1,000 hard ones took about
-a second.
+takes fewer than three questions, or two on the easy level. It's also checked that you can't afford
+to ask everyone. It's proved that a puzzle which falls short is never dealt. That a deal finishes is
+only tested. The slowest of 6,000 hard ones took about a second.
 
 **Only tested:** reading commands and acting on the right one, the wording of every screen, hint and
 ending, the revealed stack, the exit codes, and that the game doesn't crash. A referee who reads

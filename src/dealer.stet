@@ -69,11 +69,13 @@ fn is_forgiving(puzzle: Puzzle, level: Level, loads: [Load], edit rng: random.Rn
   true
 }
 
-// The first question is asked blind, so no choice of it may put the proof out of reach.
+// She has to choose whom to ask. The first question is asked blind, so no choice of it may put the
+// proof out of reach.
 fn is_fair(puzzle: Puzzle, level: Level) -> Bool {
   proved require puzzle.is_well_formed()
   proved require every stall in puzzle.stalls { stall.weight <= puzzle.allowance }
 
+  if puzzles.weight(puzzle.stalls) <= puzzle.allowance { return false }
   route = puzzle.shortest_route() else return false
   if not puzzle.is_proved_by(route) { panic("the search returned a route that isn't a proof") }
   route.size >= level.questions
