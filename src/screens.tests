@@ -42,3 +42,7 @@ test "until someone is asked, every load looks the same" {
   game = Game(Puzzle { ..puzzle(), load: each(puzzle().notebook.possible_loads()) })
   expect look(game) == look(after([])) and notebook(game) == notebook(after([]))
 }
+
+test "the help says which yam touches the bottom" {
+  expect help.contains(`"Touches the bottom" is about number 1 alone`)
+}
