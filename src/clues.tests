@@ -1,4 +1,5 @@
 import ./plain_english
+import ./screens
 
 type Stack = List<Yam> where it.size <= 14
 
@@ -24,6 +25,30 @@ test "a clue means just what its sentence says" (stack: Stack, mark: Mark, other
   for clue in every_clue(mark, other) {
     expect clue.is_true_of(stack) == truths.has(clue.sentence())
   }
+}
+
+// Returns the help's sentence about the longest term that it quotes and that this clue uses.
+fn definition(clue: Clue) -> Text? {
+  wording = clue.sentence().lower_ascii()
+  var entries = List<(Text, Text)>()
+  for sentence in screens.help.lower_ascii().split('.') {
+    for index, term in sentence.split('"').list() {
+      if index % 2 == 1 and wording.contains(term) { entries.push((term, sentence)) }
+    }
+  }
+
+  entries.max_by(entry => entry.0.size)?.1
+}
+
+// A yam by itself has no neighbors, so its marks can't change the truth of such a clue.
+test "a clue that the help says is about neighbors is about neighbors" {
+  about_neighbors = every_clue(each(Mark.all), each(Mark.all))
+    .filter(clue => definition(clue) is some(meaning) and meaning.contains("neighbors"))
+  misleading = about_neighbors.filter(
+    clue => Yam.all.any(yam => clue.is_true_of([yam]) != clue.is_true_of([]))
+  )
+  expect not about_neighbors.is_empty()
+  expect misleading.map(clue => clue.sentence()) == []
 }
 
 fn every_look(mark: Mark, other: Mark, height: Size) -> List<Look> {
