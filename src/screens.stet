@@ -30,6 +30,7 @@ pub const help = """
 
   "Just above" and "touches" are about neighbors, with no yam between them.
   "Just above two" means that the next two down both have that mark.
+  "Touches the bottom" is about number 1 alone, the yam that lies on the pan.
 
   A professional sees which marks tell the suspects apart before she asks, and
   saves some neck for whoever will look at those.
