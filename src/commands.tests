@@ -8,6 +8,7 @@ test read {
   "a yaw"               => :ask(:yaw)
   "tetteh"              => :ask(:tetteh)
   "name 3 A"            => :call(Answer { place: 3, yam: :akosua })
+  "name 3 [A]"          => :call(Answer { place: 3, yam: :akosua })
   "name kwame, 1"       => :call(Answer { place: 1, yam: :kwame })
   ""                    => :look
   "look"                => :look
