@@ -1,7 +1,9 @@
 // Whole games, judged by a referee who sees only the printed lines.
 import random
 import ./dealer { Level }
+import ./deduction { Answer }
 import ./inquest { Finish }
+import ./plates
 import ./puzzles { Puzzle }
 import ./referee
 
@@ -161,4 +163,18 @@ test "the opening and the notebook tell of the same yams as the key" {
   opening = referee.unwrapped(begin(game))
   expect opening.contains("The waybill says {notes.waybill.size} yams.")
   expect opening.contains("which is never wrong, says {notes.load_height()}.")
+}
+
+test "a call can use either word of a plate's heading, just as it's printed" {
+  game = Game(dealer.deal(each(Level.all), 1))
+  for yam in game.notebook().yams() {
+    for word in plates.draw([yam]).lines()[0].words() {
+      line = "name 1 {word}"
+      if game.notebook().waybill.has(yam) {
+        expect commands.parse(line, game.notebook()) fails :on_waybill
+      } else {
+        expect commands.parse(line, game.notebook()) == :call(Answer { place: 1, yam })
+      }
+    }
+  }
 }
