@@ -15,6 +15,7 @@ pub table Mistake | message: Str {
 }
 
 const separators = ascii_set(" \t,.!?")
+const brackets = ascii_set("[]")
 
 pub fn parse(line: Str, notebook: Notebook) -> Command {
   lowered = line.lower_ascii()
@@ -50,4 +51,7 @@ fn parse_call(words: [Str], notebook: Notebook) -> Answer {
   Answer { place, yam }
 }
 
-fn is_called(yam: Yam, word: Str) -> Bool { word == yam.name or word == yam.letter().lower_ascii() }
+// Accepts each way that the game writes a yam: "a", "[a]", "akosua" or "akosua's".
+fn is_called(yam: Yam, word: Str) -> Bool {
+  word.trim_chars(brackets) == yam.letter().lower_ascii() or word.trim_suffix("'s") == yam.name
+}
