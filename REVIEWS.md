@@ -1,0 +1,42 @@
+# Reviews
+
+## Independent review, 2027-01-06
+**Tried.** A separate solver, which read only the printed lines, played days 1 to 1,000 on each
+level, asking at random or by the hints. It agreed with every clue, revealed stack and verdict, and
+with every "You've heard enough". Also tried: 6,000 hard deals (the slowest took 1 s), some forty
+odd commands, a line of 10 MB, a terminal with Ctrl-D, closed input, full output, and piping the
+game into itself. No panic turned up, and no guard that input can break.
+
+### Bugs, worst first
+All three are fixed.
+1. **The help made a true clue read as a lie.** `--day 1`, then `help` and `ask esi`. The help said
+   that "touches" is about neighbors, and Esi said "Nothing red touches the bottom" while number 2
+   was red. Everyone tells the truth, so the help has to say that this clue is about number 1.
+2. **On a few hard days she could afford everyone.** `--level hard --day 846`, then ask all eight.
+   The spec has her decide whom she can afford, so someone has to be too heavy. The game let her ask
+   them all, and then warned of "any yam on offer" above an empty list.
+3. **A right call was refused as "no plate in your notebook".** `--level easy --day 1`, then
+   `name 1 [A]` or `name 1 Akosua's`. That's how the game writes the yam, so both should win.
+
+### For the owner to decide
+These are left as they are, since the spec allows them.
+1. **Good play isn't sure to find a proof.** One always exists for the real load, but choosing its
+   questions takes luck or a hint. On none of the first 200 easy days is there a plan that proves
+   the answer for every load that the notebook allows. On the first 40, the best plan does for about
+   half of them. Dealing only days with a sure plan would take more telling questions.
+2. **The proof can slip out of reach with no warning.** `--level easy --day 63`, then `ask esi` and
+   `ask tetteh`, prints "You can carry 4 kg more", and only `hint` says that no proof is left. Of
+   the solver's 3,000 games, 1,299 lost the proof, 291 of them before any warning. A warning first
+   would depend on the hidden stack, as a hint does.
+3. **The stray is usually low.** It's number 1 on 45% of hard days, and number 6 on 4%. Easy runs
+   from 38% to 10%, and usual from 35% to 11%. A regular player can learn that. Drawing the place
+   before the search for a fair puzzle would even it out, and change every day's puzzle.
+4. **The right number with the wrong owner loses.** `--level easy --day 1`, then `name 1 B`. The
+   mate draws out the real stray, and yet "the lorry leaves with the load unsorted". It could have
+   an ending of its own, or count as a win.
+5. **What Serwaa doesn't say isn't counted.** She says "just above two" whenever it's true, so her
+   "just above a" also means "not above two". The game goes by her words alone, so a player who
+   reasons that way is told that a right call was luck. That could have happened in 7 of the 3,000
+   games, as on easy day 407 after Pokua, Vida, Serwaa and Kojo. She could add "but never two".
+6. **A hint gives a little away.** On easy day 1, only loads with 4 of the 12 answers would bring
+   the first hint that's given. Using that takes a computer, and it can only help the player.
