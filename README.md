@@ -24,38 +24,43 @@ You're shown what each stallholder looks for, and what their yam weighs, before 
 the yams that you've already been handed, so the order matters.
 
 ## What's proved, checked and tested
-The proofs are about clues as data. They share with the game its test of whether a clue is true of a
-stack. That this test and the clue's English mean the same is only tested, against a separate model.
+The proofs are about moves and clues as data, and not about the English that stands for them.
 
 **Proved,** for every level and day:
 - You set out with one yam from each trader on the waybill, and one from a suspect. Exactly one yam
   in the stack is off the waybill, however many you're handed.
 - Each clue is true of the stack as it stood when it was given, and answers that stall's question.
-  That the list of stalls words the question rightly is only tested.
 - A question adds exactly one yam if it's new and you can afford it, and otherwise adds none. You
   never carry more than your limit.
-- The load only falls under a yam that was first refused as too heavy. That the warning is printed
-  is only tested.
+- The load only falls under a yam that was first refused as too heavy.
 - A call wins exactly when it gives the stray's place and owner. It counts as proved exactly when no
-  load that fits the notebook and your clues has another answer.
+  load that fits the notebook and the words of your clues has another answer.
 - A hint is right about whether you've heard enough, and whether a proof is still in reach. If it
   names a stallholder, you can ask them and still afford a proof.
-- Until the ending, the opening and the replies to commands depend on the load only through the
-  clues, except for a hint's advice. That the refusal of a mistyped line gives nothing away is only
-  tested.
-- In the ending's reasoning, each step takes a clue from the route that it explains, and keeps just
-  the loads that fit the clues taken so far. What it finds about a place holds of all of those, and
-  the last step leaves one answer. A wrong call is traced to the first clue that, with those before
-  it, ruled it out, if any did. The choice of route and the printed words are only tested.
+- Once a puzzle is dealt, only the clues and the hints tell you anything about the load before the
+  ending. The deal itself isn't even: the stray is more often low in the stack than high.
+- Each step of the ending's reasoning keeps just the loads that fit the clues quoted so far, and
+  what it says about a place is true of all of those. A wrong call is traced to the clue that ruled
+  it out, if one did.
 
-**Checked on every deal,** by a search that's proved to find the shortest proof if there is one:
-whoever you ask first, some choice of questions proves the answer within your limit, and no proof
-takes fewer than three questions, or two on the easy level. It's also checked that you can't afford
-to ask everyone. It's proved that a puzzle which falls short is never dealt. That a deal finishes is
-only tested. The slowest of 6,000 hard ones took about a second.
+**Checked on every deal.** It's proved that a puzzle is only dealt if it passes these checks:
+- Whoever you ask first, some choice of further questions proves the answer within your limit.
+  Finding that choice can take luck or a hint.
+- No proof takes fewer than three questions, or two on the easy level.
+- You can't afford to ask everyone.
 
-**Only tested:** reading commands and acting on the right one, the wording of every screen, hint and
-ending, the revealed stack, the exit codes, and that the game doesn't crash. A referee who reads
-only the printed lines, and tries every load, judges drawn games on all three levels, ended by a
-call, a drop or a quit. It checks each reply to a question, each row of the revealed stack, and that
-each finding in the reasoning follows from the clues quoted up to there.
+**Only tested:**
+- That a clue's English, and a stall's question, mean what the proofs take them to mean. They're
+  compared with a separate model.
+- Reading commands and acting on the right one, and that refusing a mistyped line gives nothing
+  away.
+- All that's printed: the screens, the warnings, the words of a hint or an ending, and the revealed
+  stack.
+- That the ending's reasoning picks the right questions to explain, and gets all the way to the
+  stray.
+- That a deal finishes. The slowest of 6,000 hard ones took about a second.
+- The exit codes, and that the game doesn't crash.
+
+A referee who reads only the printed lines, and tries every load, judges random games on all three
+levels, ended by a call, a drop or a quit. It checks each reply to a question, each row of the
+revealed stack, and that each finding in the reasoning follows from the clues quoted up to there.
