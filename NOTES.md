@@ -6,6 +6,12 @@
 - **Which point are you warned before?** It's read as the load exceeding what you can carry. You
   aren't warned that a question you can afford will leave too little neck for a proof, because
   choosing whom to ask is the game.
+- **Must good play always find the proof?** It's read as a proof existing for the real load. A
+  player who can't see the load may need luck or a hint to pick its questions.
+- **Should every place be as likely to hold the stray?** The spec doesn't say. Here it's more often
+  low, since those loads are easier to prove.
+- **Does what a stallholder leaves unsaid count toward a proof?** Here it doesn't. Serwaa's "just
+  above a" isn't taken to rule out "just above two", though she'd have said that if it were true.
 - **When does the lorry leave?** There's no clock. It leaves when you call, drop the load or quit.
 - **May a hint look at the stack?** The spec has no hints. This one picks its advice by what the
   stallholders would really say, so it can differ between two loads that fit the same clues. It
@@ -24,6 +30,7 @@
 ## Other rules that a player would notice
 - A yam that you're handed comes from a trader on the waybill, and you see its plate and weight.
 - Each stallholder helps once. Asking again, or a mistyped line, costs nothing.
+- A call can give the plate as `A`, `[A]`, `Akosua` or `Akosua's`, before or after the number.
 - A call that can't be right (a waybill plate, or the number of a yam that you were handed) is
   refused, and doesn't use up your one call.
 - A question that would overload you is refused with a warning. Only `insist` then drops the load,
