@@ -1,0 +1,79 @@
+// Games that the owner worked out by hand, played a line at a time. Each gives its own load, so
+// none depends on what a day deals.
+import ./deduction { Notebook }
+import ./games { Game }
+import ./play { respond }
+import ./puzzles { Puzzle, Stall }
+import ./referee { unwrapped }
+import ./yams { Yam }
+
+// The letters run from the bottom up, as in "J-K-B-H".
+fn stack(letters: Str) -> List<Yam> {
+  letters.split('-').map(letter => {
+    Yam.all.first_where(yam => yam.letter() == letter) else panic("no plate {letter}")
+  })
+}
+
+fn after(load: Str, questions: Str) -> Game {
+  var game = Game(Puzzle {
+    notebook: Notebook { waybill: stack("B-H-J"), suspects: stack("G-K-M") },
+    load: stack(load),
+    stalls: [
+      Stall { keeper: :pokua, look: :touching(:muddy, :forked), gift: :joojo, weight: 2 },
+      Stall { keeper: :vida, look: :highest(:forked), gift: :baffour, weight: 4 },
+      Stall { keeper: :serwaa, look: :beneath(:muddy, :forked), gift: :baffour, weight: 4 },
+      Stall { keeper: :kojo, look: :low_count(:bristled), gift: :hawa, weight: 2 },
+    ],
+    allowance: 12,
+  })
+
+  for name in questions.words() { _ = respond(edit game, "ask {name}") }
+  game
+}
+
+fn last_clue(load: Str, questions: Str) -> Text {
+  after(load, questions).heard().last()?.clue.sentence() else panic("nobody was asked")
+}
+
+// Returns each paragraph of the reply to `line`, on a line of its own.
+fn reply(take game: Game, line: Str) -> List<Text> {
+  respond(edit game, line).split_text("\n\n").map(section => unwrapped(section))
+}
+
+test last_clue {
+  "J-B-K-H", "serwaa"                 => "A muddy one lies just above a forked one, never two."
+  "G-J-B-H", "serwaa"                 => "A muddy one lies just above two forked ones."
+  "B-H-K-J", "serwaa"                 => "No muddy one lies just above a forked one."
+  "J-B-H-G", "pokua vida serwaa"      => "A muddy one lies just above two forked ones."
+  "J-K-B-H", "pokua"                  => "No muddy one touches a forked one."
+  "J-K-B-H", "pokua vida"             => "The highest forked one is number 5."
+  "J-K-B-H", "pokua vida serwaa"      => "A muddy one lies just above a forked one, never two."
+  "J-K-B-H", "pokua vida serwaa kojo" => "Exactly 1 of the bottom three is bristled."
+}
+
+test "never two is about the whole stack, and not just one muddy yam" {
+  never_two = after("J-B-K-H", "serwaa").heard()[0].clue
+  expect never_two.is_true_of(stack("J-B-H-G-J"))
+  expect not never_two.is_true_of(stack("J-B-H-G-J-B"))
+}
+
+test "the reasoning counts both halves of Serwaa's answer" {
+  ending = reply(after("J-K-B-H", "pokua vida serwaa"), "quit")
+  expect ending[2].starts_with("THE REASONING Your clues allowed K at 2 or M at 2. ")
+}
+
+test "a deduction that needs never two is a proof" {
+  game = after("J-K-B-H", "pokua vida serwaa kojo")
+  expect reply(game, "hint")[0].starts_with("You've heard enough.")
+  expect reply(game, "name 2 K")[0].ends_with("invoice. PROVED.")
+}
+
+test "a call that never two rules out is traced to Serwaa" {
+  ending = reply(after("J-K-B-H", "pokua vida serwaa kojo"), "name 3 K")
+  expect ending[0] == unwrapped("""
+    "Number 3," you say. "It's Kwame's." The mate draws it out, looks at it, and has the sense to
+    say nothing. The lorry leaves with the load unsorted. You'll make it good with Kwame from your
+    own purse, and never make that mistake twice. WRONG.
+    """)
+  expect ending[2] == "Your call was already ruled out once Maame Serwaa had spoken."
+}
