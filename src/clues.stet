@@ -90,6 +90,12 @@ pub fn Look.glimpse(self, stack: [Yam]) -> Clue {
   }
 }
 
+// A clue says all that its answer gives away: it fits just those stacks of which the stallholder
+// would have said it. So nothing can be learned from what they left unsaid.
+pub proof fn glimpse_says_all(look: Look, seen: [Yam], other: [Yam]) {
+  claim look.glimpse(seen).is_true_of(other) == (look.glimpse(other) == look.glimpse(seen))
+}
+
 fn shows_at(stack: [Yam], place: Place, mark: Mark) -> Bool {
   place <= stack.size and stack[place - 1].shows(mark)
 }

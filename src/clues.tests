@@ -71,6 +71,27 @@ test "a stallholder answers the question that's on offer" (stack: Stack, mark: M
   }
 }
 
+// Between them, these show every mark. Their stacks of four bring each of a stallholder's answers.
+const few_yams: [Yam; 3] = [:akosua, :baffour, :comfort]
+
+test "a clue's words fit just the stacks of which the stallholder would have said them" {
+  var stacks: List<List<Yam>> = [[]]
+  for _ in 0..4 {
+    stacks = stacks.flat_map(below => few_yams.map(yam => below + [yam]))
+  }
+
+  mark = each(Mark.all)
+  for look in Set.of(Mark.all.flat_map(other => every_look(mark, other, 4))) {
+    answers = stacks.map(stack => look.glimpse(stack).sentence())
+    for sentence in Set.of(answers) {
+      for index, stack in stacks {
+        fits = plain_english.is_true(sentence, stack.map(yam => yam.description()))
+        expect fits == (answers[index] == sentence)
+      }
+    }
+  }
+}
+
 // Baffour's and Lariba's are smooth and muddy, and Akosua's is forked, bristled and red.
 fn said(look: Look) -> Text {
   look.glimpse([:baffour, :lariba, :akosua, :kwame]).sentence()
