@@ -10,8 +10,6 @@
   player who can't see the load may need luck or a hint to pick its questions.
 - **Should every place be as likely to hold the stray?** The spec doesn't say. Here it's more often
   low, since those loads are easier to prove.
-- **Does what a stallholder leaves unsaid count toward a proof?** Here it doesn't. Serwaa's "just
-  above a" isn't taken to rule out "just above two", though she'd have said that if it were true.
 - **When does the lorry leave?** There's no clock. It leaves when you call, drop the load or quit.
 - **May a hint look at the stack?** The spec has no hints. This one picks its advice by what the
   stallholders would really say, so it can differ between two loads that fit the same clues. It
@@ -26,9 +24,13 @@
 5. I win if I name the stray, and only then. The game calls it proved only if no other answer fits
    what I was told.
 6. The stack stays hidden until the end, and every ending shows it, with reasoning that's sound.
+7. A clue says all that its answer gives away: its words fit just those stacks of which that
+   stallholder would have said it.
 
 ## Other rules that a player would notice
 - A yam that you're handed comes from a trader on the waybill, and you see its plate and weight.
+- Serwaa's "A muddy one lies just above a forked one, never two" also says that no muddy one,
+  anywhere in the stack, lies just above two forked ones.
 - Each stallholder helps once. Asking again, or a mistyped line, costs nothing.
 - A call can give the plate as `A`, `[A]`, `Akosua` or `Akosua's`, before or after the number.
 - A call that can't be right (a waybill plate, or the number of a yam that you were handed) is

@@ -30,6 +30,8 @@ The proofs are about moves and clues as data, and not about the English that sta
 - You set out with one yam from each trader on the waybill, and one from a suspect. Exactly one yam
   in the stack is off the waybill, however many you're handed.
 - Each clue is true of the stack as it stood when it was given, and answers that stall's question.
+- A clue fits just those stacks of which that stallholder would have said it, so there's nothing to
+  learn from what they left unsaid.
 - A question adds exactly one yam if it's new and you can afford it, and otherwise adds none. You
   never carry more than your limit.
 - The load only falls under a yam that was first refused as too heavy.

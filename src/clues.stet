@@ -41,7 +41,8 @@ pub fn Clue.is_true_of(self, stack: [Yam]) -> Bool {
     :lowest(mark, place) => shows_at(stack, place, mark) and none_shows(stack[..place - 1], mark)
     :highest(mark, place) => shows_at(stack, place, mark) and none_shows(stack[place..], mark)
     :above_two(upper, lower) => lies_above_two(stack, upper, lower)
-    :above_one(upper, lower) => lies_above(stack, upper, lower)
+    :above_one(upper, lower) =>
+      lies_above(stack, upper, lower) and not lies_above_two(stack, upper, lower)
     :never_above(upper, lower) => not lies_above(stack, upper, lower)
     :touching(one, other) => touches(stack, one, other)
     :apart(one, other) => not touches(stack, one, other)
@@ -93,6 +94,7 @@ pub fn Look.glimpse(self, stack: [Yam]) -> Clue {
 // A clue says all that its answer gives away: it fits just those stacks of which the stallholder
 // would have said it. So nothing can be learned from what they left unsaid.
 pub proof fn glimpse_says_all(look: Look, seen: [Yam], other: [Yam]) {
+  require if look is :place(place, _) { place <= seen.size and place <= other.size }
   claim look.glimpse(seen).is_true_of(other) == (look.glimpse(other) == look.glimpse(seen))
 }
 
@@ -132,7 +134,7 @@ pub fn Clue.sentence(self) -> Text {
     :lowest(mark, place) => "The lowest {mark.name} one is number {place}."
     :highest(mark, place) => "The highest {mark.name} one is number {place}."
     :above_two(upper, lower) => "A {upper.name} one lies just above two {lower.name} ones."
-    :above_one(upper, lower) => "A {upper.name} one lies just above a {lower.name} one."
+    :above_one(upper, lower) => "A {upper.name} one lies just above a {lower.name} one, never two."
     :never_above(upper, lower) => "No {upper.name} one lies just above a {lower.name} one."
     :touching(one, other) => "A {one.name} one touches a {other.name} one."
     :apart(one, other) => "No {one.name} one touches a {other.name} one."

@@ -99,7 +99,7 @@ fn said(look: Look) -> Text {
 
 test said {
   :beneath(:forked, :muddy)    => "A forked one lies just above two muddy ones."
-  :beneath(:blunt, :red)       => "A blunt one lies just above a red one."
+  :beneath(:blunt, :red)       => "A blunt one lies just above a red one, never two."
   :beneath(:muddy, :red)       => "No muddy one lies just above a red one."
   :bottom(:bristled)           => "Nothing bristled touches the bottom."
   :bottom(:muddy)              => "The bottom one is muddy."

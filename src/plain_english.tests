@@ -44,7 +44,8 @@ pub fn is_answer(sentence: Str, topic: Str) -> Bool {
       or with_any_number(n => sentence == "The {end} {mark} one is number {n}.")
     ["if", upper, "lies", "just", "above", lower] => sentence
         == "A {upper} one lies just above two {lower} ones."
-      or is_yes_or_no(sentence, "{upper} one lies just above a {lower} one.")
+      or sentence == "A {upper} one lies just above a {lower} one, never two."
+      or sentence == "No {upper} one lies just above a {lower} one."
     ["if", one, "touches", other] => is_yes_or_no(sentence, "{one} one touches a {other} one.")
     else => false
   }
@@ -86,13 +87,13 @@ fn about_neighbors(stack: [Text], mark: Str, other: Str) -> List<Text> {
   these = places_of(stack, mark)
   those = places_of(stack, other)
   is_above = these.any(place => those.has(place - 1))
+  is_above_two = these.any(place => those.has(place - 1) and those.has(place - 2))
   does_touch = these.any(place => those.any(near => (place - near).abs() == 1))
-  var said: List<Text> = [
-    "{if is_above { "A" } else { "No" }} {mark} one lies just above a {other} one.",
-    "{if does_touch { "A" } else { "No" }} {mark} one touches a {other} one.",
-  ]
-  if these.any(place => those.has(place - 1) and those.has(place - 2)) {
-    said.push("A {mark} one lies just above two {other} ones.")
+  var said: List<Text> = ["{if does_touch { "A" } else { "No" }} {mark} one touches a {other} one."]
+  if not is_above { said.push("No {mark} one lies just above a {other} one.") }
+  if is_above_two { said.push("A {mark} one lies just above two {other} ones.") }
+  if is_above and not is_above_two {
+    said.push("A {mark} one lies just above a {other} one, never two.")
   }
 
   said

@@ -30,6 +30,9 @@ pub const help = """
 
   "Just above" and "touches" are about neighbors, with no yam between them.
   "Just above two" means that the next two down both have that mark.
+  "A muddy one lies just above a forked one, never two" means that some muddy
+  one lies just above a forked one, and that no muddy one anywhere in the
+  stack lies just above two forked ones.
   "Touches the bottom" is about number 1 alone, the yam that lies on the pan.
 
   A professional sees which marks tell the suspects apart before she asks, and

@@ -46,3 +46,9 @@ test "until someone is asked, every load looks the same" {
 test "the help says which yam touches the bottom" {
   expect help.contains(`"Touches the bottom" is about number 1 alone`)
 }
+
+test "the help explains both halves of never two" {
+  told = help.replace("\n", " ")
+  expect told.contains(`never two" means that some muddy one lies just above a forked one, and`)
+  expect told.contains("no muddy one anywhere in the stack lies just above two forked ones.")
+}
