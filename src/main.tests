@@ -24,6 +24,7 @@ test "every way to end reveals the stack" with scenarios {
   with_tool(() => {
     expect_ending("{questions}\nname 2 A\n", "invoice. PROVED.")
     expect_ending("name 2 A\n", "RIGHT, BUT NOT PROVED.")
+    expect_ending("name 2 B\n", "RIGHT YAM, WRONG OWNER.")
     expect_ending("name 3 A\n", "WRONG.")
     expect_ending("{questions}\nask vida\ninsist\n", "DROPPED.")
     expect_ending("quit\n", "THE LORRY HAS LEFT.")

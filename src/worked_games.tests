@@ -77,3 +77,14 @@ test "a call that never two rules out is traced to Serwaa" {
     """)
   expect ending[2] == "Your call was already ruled out once Maame Serwaa had spoken."
 }
+
+test "the right number with the wrong owner has its own scene, and then ends as a wrong call" {
+  [scene, revealed, judgment, reasoning, ..] =
+    reply(after("J-K-B-H", "pokua vida serwaa kojo"), "name 2 M") else panic("a part is missing")
+  expect scene.contains("Mansa is sent for") and scene.contains("Kwame")
+  expect not scene.contains("unsorted")
+  expect scene.ends_with(" RIGHT YAM, WRONG OWNER.")
+  expect revealed.starts_with("THE STACK")
+  expect judgment == "Your call was already ruled out once Kojo had spoken."
+  expect reasoning == "THE REASONING Your clues were enough."
+}
