@@ -59,8 +59,14 @@ fn expect_scene(notes: Referee, finish: Finish, answer: Str, scene: Str) {
         "\"Number {call[..1]},\" you say. \"It's {notes.owner(call[2..])}'s."
       )
       expect scene.contains(notes.owner(answer[2..]))
-      verdict = if call != answer {
+
+      // The mate draws out the number that's called, whoever is named.
+      is_stray_out = call[..1] == answer[..1]
+      expect scene.contains("unsorted") == not is_stray_out
+      verdict = if not is_stray_out {
         "WRONG"
+      } else if call != answer {
+        "RIGHT YAM, WRONG OWNER"
       } else if notes.open_calls().size == 1 {
         "PROVED"
       } else {

@@ -6,6 +6,7 @@ import ./inquest { Finish }
 import ./plates
 import ./puzzles { Puzzle }
 import ./referee
+import ./samples
 
 type Day = Int where 1 <= it <= 1000
 type Visits = List<Keeper> where it.size <= 10
@@ -101,6 +102,13 @@ test "on every level, each kind of ending is fair after few questions and after 
   for count in 0..=6 {
     play_out(puzzle, rng.sample(Keeper.all, count), plan, rng.below(100))
   }
+}
+
+test "whatever the load and the call, the ending tells what happened" {
+  market = samples.puzzle()
+  puzzle = Puzzle { ..market, load: each(market.notebook.possible_loads()) }
+  calls = market.notebook.load_height() * market.notebook.suspects.size
+  play_out(puzzle, [:yaw, :tetteh], :wild_call, each(0..calls))
 }
 
 test "following the hints always gives the referee a proof" {
