@@ -38,6 +38,8 @@
 - A question that would overload you is refused with a warning. Only `insist` then drops the load,
   and any other question withdraws the offer.
 - The yam that brings the load down earns no clue, and isn't in the stack that the ending shows.
+- The right number with the wrong owner loses, but the stray is out, and the scene closes with
+  "RIGHT YAM, WRONG OWNER." A wrong number leaves the load unsorted, whoever is named.
 - A right call that the clues didn't prove still wins, but the ending says that it was luck.
 - Whoever you ask first, a proof is still in reach. Later choices can lose it, and `hint` says so.
 - No proof takes fewer than three questions, or two on the easy level.

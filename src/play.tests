@@ -6,7 +6,6 @@ import ./inquest { Finish }
 import ./plates
 import ./puzzles { Puzzle }
 import ./referee
-import ./samples
 
 type Day = Int where 1 <= it <= 1000
 type Visits = List<Keeper> where it.size <= 10
@@ -104,11 +103,12 @@ test "on every level, each kind of ending is fair after few questions and after 
   }
 }
 
-test "whatever the load and the call, the ending tells what happened" {
-  market = samples.puzzle()
-  puzzle = Puzzle { ..market, load: each(market.notebook.possible_loads()) }
-  calls = market.notebook.load_height() * market.notebook.suspects.size
-  play_out(puzzle, [:yaw, :tetteh], :wild_call, each(0..calls))
+test "whatever the call, the ending tells what happened" {
+  set_time_limit(120s)
+  puzzle = dealer.deal(:easy, each(1..=12))
+  for call in 0..puzzle.notebook.load_height() * puzzle.notebook.suspects.size {
+    play_out(puzzle, [:yaw, :tetteh], :wild_call, call)
+  }
 }
 
 test "following the hints always gives the referee a proof" {

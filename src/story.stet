@@ -92,6 +92,13 @@ fn last_scene(how: Ending, stray: Answer) -> Text {
       {owner} is sent for. "{banter.thanks(stray.yam)}" Only you know that the clues allowed another
       answer. You don't care for luck. It can't be invoiced. RIGHT, BUT NOT PROVED.
       """
+    :wrong(called) if called.place == stray.place => """
+      "Number {called.place}," you say. "It's {called.yam.owner}'s." The mate draws it out, and it's
+      the stray all right. {called.yam.owner} is sent for, crosses the whole market, and gives it
+      one look. "That is no yam of mine." The lorry leaves with a true load, and you carry the stray
+      to {owner} yourself, to put things right. It goes with an apology, and no invoice. RIGHT YAM,
+      WRONG OWNER.
+      """
     :wrong(called) => """
       "Number {called.place}," you say. "It's {called.yam.owner}'s." The mate draws it out, looks
       at it, and has the sense to say nothing. The lorry leaves with the load unsorted. You'll make
