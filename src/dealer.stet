@@ -1,6 +1,6 @@
 // Deals puzzles at random, and keeps the first that's fair.
 import random
-import ./clues { Look }
+import ./clues { Look, Place }
 import ./deduction { Load, Notebook }
 import ./keepers { Keeper }
 import ./puzzles { Kilos, Puzzle, Stall }
@@ -19,9 +19,25 @@ const trial_walks = 10
 // Listing a notebook's loads is the slow part of a deal, so each list is used several times.
 const tries_per_notebook = 20
 
+// Which number holds a day's stray, and the index of its owner among the notebook's suspects.
+data Lot { place: Place, suspect: Size }
+
+fn draw_lot(level: Level, day: Int) -> Lot {
+  // The day's earlier streams are for the rest of each level's puzzle.
+  var rng = random.stream(day, Level.all.size + Int(level))
+  Lot { place: rng.between(1, level.customers + 1), suspect: rng.below(suspect_count) }
+}
+
 // The same level and day always give the same puzzle.
 pub fn deal(level: Level, day: Int) -> Puzzle {
   claim result.is_well_formed()
+
+  // The lot alone decides the stray, so the deal is as even as the lot is.
+  spec lot = draw_lot(level, day)
+  claim result.notebook.find_stray(result.load) is some(stray)
+    and stray.place == lot.place
+    and result.notebook.suspects.get(lot.suspect) == stray.yam
+
   claim result.shortest_route() is some(route) and result.is_proved_by(route)
 
   // Whoever is asked first, some route that starts there is a proof.
