@@ -8,8 +8,6 @@
   choosing whom to ask is the game.
 - **Must good play always find the proof?** It's read as a proof existing for the real load. A
   player who can't see the load may need luck or a hint to pick its questions.
-- **Should every place be as likely to hold the stray?** The spec doesn't say. Here it's more often
-  low, since those loads are easier to prove.
 - **When does the lorry leave?** There's no clock. It leaves when you call, drop the load or quit.
 - **May a hint look at the stack?** The spec has no hints. This one picks its advice by what the
   stallholders would really say, so it can differ between two loads that fit the same clues. It
@@ -26,6 +24,8 @@
 6. The stack stays hidden until the end, and every ending shows it, with reasoning that's sound.
 7. A clue says all that its answer gives away: its words fit just those stacks of which that
    stallholder would have said it.
+8. Every number is as likely to hold the stray as any other, and every suspect as likely to own it,
+   in no order that I could learn from the day's number.
 
 ## Other rules that a player would notice
 - A yam that you're handed comes from a trader on the waybill, and you see its plate and weight.

@@ -1,7 +1,7 @@
 // Deals puzzles at random, and keeps the first that's fair.
 import random
 import ./clues { Look, Place }
-import ./deduction { Load, Notebook }
+import ./deduction { Answer, Load, Notebook }
 import ./keepers { Keeper }
 import ./puzzles { Kilos, Puzzle, Stall }
 import ./yams { Mark, Yam }
@@ -33,10 +33,10 @@ pub fn deal(level: Level, day: Int) -> Puzzle {
   claim result.is_well_formed()
 
   // The lot alone decides the stray, so the deal is as even as the lot is.
-  spec lot = draw_lot(level, day)
+  spec drawn = draw_lot(level, day)
   claim result.notebook.find_stray(result.load) is some(stray)
-    and stray.place == lot.place
-    and result.notebook.suspects.get(lot.suspect) == stray.yam
+    and stray.place == drawn.place
+    and result.notebook.suspects.get(drawn.suspect) == stray.yam
 
   claim result.shortest_route() is some(route) and result.is_proved_by(route)
 
@@ -57,12 +57,16 @@ pub fn deal(level: Level, day: Int) -> Puzzle {
 
   claim result.stalls.map(stall => stall.keeper) == Keeper.all
 
+  // Some strays are easier to prove than others, so the lot has to stand however many tries fail.
+  lot = draw_lot(level, day)
   var rng = random.stream(day, Int(level))
   loop {
     notebook = propose_notebook(level, edit rng)
     loads = notebook.possible_loads()
+    answer = Answer { place: lot.place, yam: notebook.suspects[lot.suspect] }
+    candidates = loads.filter(load => notebook.find_stray(load) == answer)
     for _ in 0..tries_per_notebook {
-      load = pick(loads, edit rng)
+      load = pick(candidates, edit rng)
       stalls = Keeper.all.map(keeper => propose_stall(keeper, notebook, edit rng))
       puzzle = Puzzle { notebook, load, stalls, allowance: level.allowance }
       if is_forgiving(puzzle, level, loads, edit rng) and is_fair(puzzle, level) { return puzzle }

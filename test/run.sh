@@ -2,8 +2,8 @@
 # Plays the built program, $PROGRAM, through a pipe. It runs in an empty folder.
 set -eu
 
-printf 'ask %s\r\n' esi kojo yaw musa serwaa > moves
-echo 'name 2 A' >> moves
+printf 'ask %s\r\n' esi yaw musa tetteh serwaa > moves
+echo 'name 2 J' >> moves
 "$PROGRAM" --level easy --day 1 < moves > out
 tr '\n' ' ' < out | grep -qF 'invoice. PROVED.'
 
