@@ -65,24 +65,34 @@ pub fn deal(level: Level, day: Int) -> Puzzle {
     loads = notebook.possible_loads()
     answer = Answer { place: lot.place, yam: notebook.suspects[lot.suspect] }
     candidates = loads.filter(load => notebook.find_stray(load) == answer)
+    rivals = jumbled(loads.filter(load => notebook.find_stray(load) != answer))
     for _ in 0..tries_per_notebook {
       load = pick(candidates, edit rng)
       stalls = Keeper.all.map(keeper => propose_stall(keeper, notebook, edit rng))
       puzzle = Puzzle { notebook, load, stalls, allowance: level.allowance }
-      if is_forgiving(puzzle, level, loads, edit rng) and is_fair(puzzle, level) { return puzzle }
+      if is_forgiving(puzzle, level, rivals, edit rng) and is_fair(puzzle, level) { return puzzle }
     }
   }
 }
 
+// Loads that are listed together are alike, so a search for one that fits the clues ends much
+// sooner in a jumbled list. The order changes no puzzle, so it needn't come from the day.
+fn jumbled(take loads: List<Load>) -> List<Load> {
+  var rng = random.new(0)
+  rng.shuffle(edit loads)
+  loads
+}
+
 // A proof that only one choice of stalls can reach would be a lottery. So this sends porters around
-// the market at random, and counts how many of them hear enough.
-fn is_forgiving(puzzle: Puzzle, level: Level, loads: [Load], edit rng: random.Rng) -> Bool {
+// the market at random, and counts how many of them hear enough to rule out all the `rivals`, which
+// are the loads with another stray.
+fn is_forgiving(puzzle: Puzzle, level: Level, rivals: [Load], edit rng: random.Rng) -> Bool {
   var misses = 0
   for _ in 0..trial_walks {
     var asked = List<Stall>()
     while rng.choice(puzzle.affordable(asked)) is some(stall) { asked.push(stall) }
-    fitting = deduction.fitting(loads, puzzle.heard(asked))
-    if puzzle.notebook.agreed_answer(fitting) is none { misses += 1 }
+    heard = puzzle.heard(asked)
+    if rivals.any(load => heard.all(testimony => testimony.fits(load))) { misses += 1 }
     if misses > trial_walks - level.lucky_walks { return false }
   }
 
