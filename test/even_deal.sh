@@ -4,11 +4,13 @@
 set -eu
 
 # Prints a line such as "number4 suspect2", where the suspects are in the notebook's order.
+# It ends with "yaw" if that's the number that Yaw looks at.
 find_stray() {
   "$PROGRAM" --level "$1" --day "$2" < /dev/null | awk '
     /^SUSPECTS:/ { is_suspects = 1 }
     is_suspects && /^\[/ { gsub(/\] [A-Za-z]+ *|\[/, ""); suspects = $0; is_suspects = 0 }
-    /<-- THE STRAY/ { print "number" $1, "suspect" index(suspects, $3) }'
+    /^Yaw +the [a-z]+ of number/ { yaw = $6 }
+    /<-- THE STRAY/ { print "number" $1, "suspect" index(suspects, $3), ($1 == yaw ? "yaw" : "") }'
 }
 
 # expect_days LEVEL FEWEST MOST WHAT... fails unless each WHAT was dealt that often.
@@ -33,7 +35,7 @@ for level in easy usual hard; do
   test "$(wc -l < "$level")" -eq 600
 done
 
-expect_days easy 110 190 number1 number2 number3 number4
-expect_days usual 85 155 number1 number2 number3 number4 number5
-expect_days hard 65 135 number1 number2 number3 number4 number5 number6
+expect_days easy 110 190 number1 number2 number3 number4 yaw
+expect_days usual 85 155 number1 number2 number3 number4 number5 yaw
+expect_days hard 65 135 number1 number2 number3 number4 number5 number6 yaw
 for level in easy usual hard; do expect_days "$level" 155 245 suspect1 suspect2 suspect3; done
