@@ -19,13 +19,19 @@ const trial_walks = 10
 // Listing a notebook's loads is the slow part of a deal, so each list is used several times.
 const tries_per_notebook = 20
 
-// Which number holds a day's stray, and the index of its owner among the notebook's suspects.
-data Lot { place: Place, suspect: Size }
+// Which number holds a day's stray, the index of its owner among the notebook's suspects, and which
+// number Yaw looks at.
+data Lot { place: Place, suspect: Size, watched: Place }
 
 fn draw_lot(level: Level, day: Int) -> Lot {
   // The day's earlier streams are for the rest of each level's puzzle.
   var rng = random.stream(day, Level.all.size + Int(level))
-  Lot { place: rng.between(1, level.customers + 1), suspect: rng.below(suspect_count) }
+  height = level.customers + 1
+  Lot {
+    place: rng.between(1, height),
+    suspect: rng.below(suspect_count),
+    watched: rng.between(2, height),
+  }
 }
 
 // The same level and day always give the same puzzle.
@@ -37,6 +43,11 @@ pub fn deal(level: Level, day: Int) -> Puzzle {
   claim result.notebook.find_stray(result.load) is some(stray)
     and stray.place == drawn.place
     and result.notebook.suspects.get(drawn.suspect) == stray.yam
+
+  // It also decides the only number that a stall names, so that's no guide to the stray.
+  claim every stall in result.stalls {
+    if stall.look is :place(place, _) { place == drawn.watched }
+  }
 
   claim result.shortest_route() is some(route) and result.is_proved_by(route)
 

@@ -48,13 +48,14 @@ fn expect_unsettled(puzzle: Puzzle, loads: [Load], route: [Stall]) {
   expect fitting.any(load => puzzle.notebook.find_stray(load) != puzzle.stray())
 }
 
-test "the stray has the number and the owner that were drawn for the day" {
+test "the stray's number, its owner and Yaw's number are those drawn for the day" {
   level = each(Level.all)
   day = each(1..=8)
   puzzle = deal(level, day)
   lot = draw_lot(level, day)
   expect puzzle.stray().place == lot.place
   expect puzzle.stray().yam == puzzle.notebook.suspects[lot.suspect]
+  expect puzzle.stalls.any(stall => stall.look is :place(place, _) and place == lot.watched)
 }
 
 // Each number has to come with each suspect equally often, to within five standard deviations.
@@ -63,27 +64,30 @@ fn expect_even(level: Level, lots: [Lot]) {
   fair_share = lots.size / (height * 3)
   for place in 1..=height {
     for suspect in 0..3 {
-      days = lots.count(lot => lot == Lot { place, suspect })
+      days = lots.count(lot => lot.place == place and lot.suspect == suspect)
       expect (days - fair_share).abs() <= 5 * fair_share.isqrt()
     }
   }
 }
 
-test "every number and suspect is drawn equally often" {
+test "every number and suspect is drawn equally often, wherever Yaw looks" {
   level = each(Level.all)
-  expect_even(level, List.filled_by(100_000, day => draw_lot(level, day)))
+  lots = List.filled_by(100_000, day => draw_lot(level, day))
+  expect_even(level, lots)
+  for _, alike in lots.group_by(lot => lot.watched) { expect_even(level, alike) }
 }
 
 test "neither the day's number nor an earlier day's stray foretells the draw" {
   level = each(Level.all)
   lots = List.filled_by(20_000, day => draw_lot(level, day))
   for gap in 1..=10 {
-    var by_remainder = Map<Int, List<Lot>>(), by_earlier_lot = Map<Lot, List<Lot>>()
+    var by_remainder = Map<Int, List<Lot>>(), by_earlier_stray = Map<(Place, Size), List<Lot>>()
     for day in gap..lots.size {
       by_remainder.get_or_insert(day % gap, []).push(lots[day])
-      by_earlier_lot.get_or_insert(lots[day - gap], []).push(lots[day])
+      earlier = lots[day - gap]
+      by_earlier_stray.get_or_insert((earlier.place, earlier.suspect), []).push(lots[day])
     }
 
-    for alike in by_remainder.values() + by_earlier_lot.values() { expect_even(level, alike) }
+    for alike in by_remainder.values() + by_earlier_stray.values() { expect_even(level, alike) }
   }
 }
