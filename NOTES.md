@@ -31,6 +31,7 @@
 - A yam that you're handed comes from a trader on the waybill, and you see its plate and weight.
 - Serwaa's "A muddy one lies just above a forked one, never two" also says that no muddy one,
   anywhere in the stack, lies just above two forked ones.
+- The number that Yaw looks at is no likelier than any other to hold the stray.
 - Each stallholder helps once. Asking again, or a mistyped line, costs nothing.
 - A call can give the plate as `A`, `[A]`, `Akosua` or `Akosua's`, before or after the number.
 - A call that can't be right (a waybill plate, or the number of a yam that you were handed) is

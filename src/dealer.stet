@@ -79,7 +79,7 @@ pub fn deal(level: Level, day: Int) -> Puzzle {
     rivals = jumbled(loads.filter(load => notebook.find_stray(load) != answer))
     for _ in 0..tries_per_notebook {
       load = pick(candidates, edit rng)
-      stalls = Keeper.all.map(keeper => propose_stall(keeper, notebook, edit rng))
+      stalls = Keeper.all.map(keeper => propose_stall(keeper, notebook, lot.watched, edit rng))
       puzzle = Puzzle { notebook, load, stalls, allowance: level.allowance }
       if is_forgiving(puzzle, level, rivals, edit rng) and is_fair(puzzle, level) { return puzzle }
     }
@@ -136,18 +136,24 @@ fn propose_notebook(level: Level, edit rng: random.Rng) -> Notebook {
 }
 
 // The gift comes from a trader on the waybill, so that it's never a second stray.
-fn propose_stall(keeper: Keeper, notebook: Notebook, edit rng: random.Rng) -> Stall {
+fn propose_stall(
+  keeper: Keeper,
+  notebook: Notebook,
+  watched: Place,
+  edit rng: random.Rng,
+) -> Stall {
   claim result.keeper == keeper and notebook.waybill.has(result.gift) and result.weight <= 4
+  claim if result.look is :place(place, _) { place == watched }
 
   Stall {
     keeper,
-    look: propose_look(keeper, notebook, edit rng),
+    look: propose_look(keeper, notebook, watched, edit rng),
     gift: pick(notebook.waybill, edit rng),
     weight: rng.between(2, 4),
   }
 }
 
-fn propose_look(keeper: Keeper, notebook: Notebook, edit rng: random.Rng) -> Look {
+fn propose_look(keeper: Keeper, notebook: Notebook, watched: Place, edit rng: random.Rng) -> Look {
   // A mark makes for a dull question if none of the waybill's yams shows it, or all of them do.
   present = Mark.all.filter(mark => notebook.waybill.any(yam => yam.shows(mark)))
   mark = pick(present.filter(mark => not notebook.waybill.all(yam => yam.shows(mark))), edit rng)
@@ -155,7 +161,7 @@ fn propose_look(keeper: Keeper, notebook: Notebook, edit rng: random.Rng) -> Loo
   match keeper {
     :esi => :bottom(mark)
     :kojo => :low_count(mark)
-    :yaw => :place(rng.between(2, notebook.load_height()), mark.feature)
+    :yaw => :place(watched, mark.feature)
     :musa => :lowest(mark)
     :vida => :highest(mark)
     :tetteh => :count(mark)

@@ -23,7 +23,7 @@ test "after any first question a proof is in reach, but not by asking everyone" 
 }
 
 test "she can't ask everyone, even on a day when every yam could have come out light" {
-  puzzle = deal(:hard, each(3614, 4379))
+  puzzle = deal(:hard, each(1425, 2899))
   expect puzzles.weight(puzzle.stalls) > puzzle.allowance
 }
 

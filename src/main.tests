@@ -3,9 +3,9 @@ import server/scenarios { run_command }
 
 fn with_tool(scene: fn()) { scenarios.run(main, autostart: false, scene) }
 
-// On the easy level's first day, these prove that the stray is number 2, Joojo's. They leave no
+// On the easy level's first day, these prove that the stray is number 2, Dede's. They leave no
 // room for Vida's yam.
-const questions = "ask esi\nask yaw\nask musa\nask tetteh\nask serwaa"
+const questions = "ask esi\nask kojo\nask musa\nask tetteh\nask pokua"
 
 // Plays the easy level's first day, and returns all that's printed as one line.
 fn transcript(input: Str) -> Text {
@@ -22,10 +22,10 @@ fn expect_ending(input: Str, verdict: Str) {
 
 test "every way to end reveals the stack" with scenarios {
   with_tool(() => {
-    expect_ending("{questions}\nname 2 J\n", "invoice. PROVED.")
-    expect_ending("name 2 J\n", "RIGHT, BUT NOT PROVED.")
-    expect_ending("name 2 B\n", "RIGHT YAM, WRONG OWNER.")
-    expect_ending("name 3 J\n", "WRONG.")
+    expect_ending("{questions}\nname 2 D\n", "invoice. PROVED.")
+    expect_ending("name 2 D\n", "RIGHT, BUT NOT PROVED.")
+    expect_ending("name 2 C\n", "RIGHT YAM, WRONG OWNER.")
+    expect_ending("name 3 D\n", "WRONG.")
     expect_ending("{questions}\nask vida\ninsist\n", "DROPPED.")
     expect_ending("quit\n", "THE LORRY HAS LEFT.")
     expect_ending("", "THE LORRY HAS LEFT.")
@@ -34,7 +34,7 @@ test "every way to end reveals the stack" with scenarios {
 
 test "a warning, a slip or a repeated question doesn't spoil a win" with scenarios {
   with_tool(() => {
-    printed = transcript("insist\n{questions}\nask vida\nesi\nname 9 z\nhelp\nnotebook\nname 2 J")
+    printed = transcript("insist\n{questions}\nask vida\nesi\nname 9 z\nhelp\nnotebook\nname 2 D")
     expect printed.contains("Nobody is arguing with you.")
     expect printed.contains("type insist.")
     expect printed.contains("has told you once")

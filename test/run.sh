@@ -2,8 +2,8 @@
 # Plays the built program, $PROGRAM, through a pipe. It runs in an empty folder.
 set -eu
 
-printf 'ask %s\r\n' esi yaw musa tetteh serwaa > moves
-echo 'name 2 J' >> moves
+printf 'ask %s\r\n' esi kojo musa tetteh pokua > moves
+echo 'name 2 D' >> moves
 "$PROGRAM" --level easy --day 1 < moves > out
 tr '\n' ' ' < out | grep -qF 'invoice. PROVED.'
 
