@@ -98,6 +98,9 @@ fn jumbled(take loads: List<Load>) -> List<Load> {
 // the market at random, and counts how many of them hear enough to rule out all the `rivals`, which
 // are the loads with another stray.
 fn is_forgiving(puzzle: Puzzle, level: Level, rivals: [Load], edit rng: random.Rng) -> Bool {
+  // A load that wasn't dealt by the lot would be its own rival, and the deal might never end.
+  require not rivals.has(puzzle.load)
+
   var misses = 0
   for _ in 0..trial_walks {
     var asked = List<Stall>()
