@@ -1,18 +1,10 @@
 # Notes
 
 ## Open questions about the spec
-- **What does it take to name the stray?** The spec doesn't say. Here you give both its place in the
-  stack and whose it is, and you get one call.
-- **Which point are you warned before?** It's read as the load exceeding what you can carry. You
-  aren't warned that a question you can afford will leave too little neck for a proof, because
-  choosing whom to ask is the game.
-- **Must good play always find the proof?** It's read as a proof existing for the real load. A
-  player who can't see the load may need luck or a hint to pick its questions.
-- **When does the lorry leave?** There's no clock. It leaves when you call, drop the load or quit.
-- **May a hint look at the stack?** The spec has no hints. This one picks its advice by what the
-  stallholders would really say, so it can differ between two loads that fit the same clues. It
-  never names a yam or a place, but it's the one thing besides the clues that depends on the hidden
-  stack.
+- **Must the deal stay even for a player who studies the stalls?** It's read as even over the days,
+  and wherever Yaw looks. A market is still only dealt if it can prove the stray, so its questions
+  hint a little. The suspect whose marks they name most often owns the stray on 36% of easy days and
+  40% of usual ones, against 33% by chance.
 
 ## Rules that must always hold
 1. Everyone tells the truth about the stack as it stands when they look.
@@ -33,18 +25,24 @@
   anywhere in the stack, lies just above two forked ones.
 - The number that Yaw looks at is no likelier than any other to hold the stray.
 - Each stallholder helps once. Asking again, or a mistyped line, costs nothing.
+- You get one call, and it gives both the stray's number and its owner.
 - A call can give the plate as `A`, `[A]`, `Akosua` or `Akosua's`, before or after the number.
 - A call that can't be right (a waybill plate, or the number of a yam that you were handed) is
   refused, and doesn't use up your one call.
 - A question that would overload you is refused with a warning. Only `insist` then drops the load,
   and any other question withdraws the offer.
+- The promised warning is about overload. You aren't warned that a question you can afford will put
+  the proof out of reach.
 - The yam that brings the load down earns no clue, and isn't in the stack that the ending shows.
 - The right number with the wrong owner loses, but the stray is out, and the scene closes with
   "RIGHT YAM, WRONG OWNER." A wrong number leaves the load unsorted, whoever is named.
 - A right call that the clues didn't prove still wins, but the ending says that it was luck.
 - Whoever you ask first, a proof is still in reach. Later choices can lose it, and `hint` says so.
+- A proof exists for the real load, though finding it may take luck or a hint.
 - No proof takes fewer than three questions, or two on the easy level.
 - You can never afford to ask everyone.
-- Hints are free.
+- Hints are free. A hint may choose its advice from the real stack, but names no yam or place.
+- The lorry has no clock. It leaves when you call, drop the load or quit.
+- A deal takes no more than a few seconds, even on the hard level.
 - The end of the input counts as `quit`. Every ending exits with 0, and a wrong option or unreadable
   input with 2.

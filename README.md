@@ -29,6 +29,9 @@ The proofs are about moves and clues as data, and not about the English that sta
 **Proved,** for every level and day:
 - You set out with one yam from each trader on the waybill, and one from a suspect. Exactly one yam
   in the stack is off the waybill, however many you're handed.
+- The stray's number, which of the three suspects owns it, and the number that Yaw looks at all come
+  from one draw, which depends on just the level and the day. The search for a fair market can't
+  change them. That the draw is even is only tested.
 - Each clue is true of the stack as it stood when it was given, and answers that stall's question.
 - A clue fits just those stacks of which that stallholder would have said it, so there's nothing to
   learn from what they left unsaid.
@@ -40,7 +43,7 @@ The proofs are about moves and clues as data, and not about the English that sta
 - A hint is right about whether you've heard enough, and whether a proof is still in reach. If it
   names a stallholder, you can ask them and still afford a proof.
 - Once a puzzle is dealt, only the clues and the hints tell you anything about the load before the
-  ending. The deal itself isn't even: the stray is more often low in the stack than high.
+  ending. The market that's dealt can still hint a little, since it has to allow a proof.
 - Each step of the ending's reasoning keeps just the loads that fit the clues quoted so far, and
   what it says about a place is true of all of those. A wrong call is traced to the clue that ruled
   it out, if one did.
@@ -60,7 +63,9 @@ The proofs are about moves and clues as data, and not about the English that sta
   stack.
 - That the ending's reasoning picks the right questions to explain, and gets all the way to the
   stray.
-- That a deal finishes. The slowest of 6,000 hard ones took about a second.
+- That the draw favors no number or suspect, over 100,000 days on each level, and follows no short
+  cycle or recent day. The strays of days 1 to 600 are also counted in the built program.
+- That a deal finishes. The slowest of 6,000 hard ones took about two seconds.
 - The exit codes, and that the game doesn't crash.
 
 A referee who reads only the printed lines, and tries every load, judges random games on all three

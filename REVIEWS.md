@@ -19,7 +19,8 @@ All three are fixed.
    `name 1 [A]` or `name 1 Akosua's`. That's how the game writes the yam, so both should win.
 
 ### For the owner to decide
-These are left as they are, since the spec allows them.
+The review left these as they were, since the spec allows them. The owner has since had 3, 4 and 5
+changed, and let the rest stand, as NOTES.md says. The days named here now have other puzzles.
 1. **Good play isn't sure to find a proof.** One always exists for the real load, but choosing its
    questions takes luck or a hint. On none of the first 200 easy days is there a plan that proves
    the answer for every load that the notebook allows. On the first 40, the best plan does for about
