@@ -118,6 +118,11 @@ fn is_forgiving(puzzle: Puzzle, level: Level, rivals: [Load], edit rng: random.R
 fn is_fair(puzzle: Puzzle, level: Level) -> Bool {
   proved require puzzle.is_well_formed()
   proved require every stall in puzzle.stalls { stall.weight <= puzzle.allowance }
+  claim if result {
+    every first in puzzle.stalls {
+      any route: List<Stall> { route.first() == first and puzzle.is_proof(route) }
+    }
+  }
 
   if puzzles.weight(puzzle.stalls) <= puzzle.allowance { return false }
   route = puzzle.shortest_route() else return false
