@@ -28,6 +28,8 @@ pub fn reply_hides_the_load(edit one: Game, edit other: Game, command: Command) 
 
   // They may only part at a question that has just been given different answers.
   if one.heard() != other.heard() { return proof_only(one.asked.size > (old one).asked.size) }
+
+  // Otherwise they still look alike, and so the replies match, whether or not it was a question.
   prove identical(one.warned_about, other.warned_about)
   prove one.looks_like(other)
   prove if command is not :ask(_) { reply == other_reply }
