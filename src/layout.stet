@@ -21,6 +21,12 @@ pub fn dialogue(text: Str) -> Text {
 
 pub fn sections(texts: [Text]) -> Text { texts.join("\n\n") }
 
+// As in "A, B or C".
+pub fn listed(items: [Text], conjunction: Str) -> Text {
+  if items.size < 2 { return items.join("") }
+  "{items[..items.size - 1].join(", ")} {conjunction} {items[items.size - 1]}"
+}
+
 // Sets blocks of rows next to each other, level at the top, in columns of one width.
 pub fn side_by_side(blocks: [List<Text>], column_width: Size) -> Text {
   height = blocks.map(block => block.size).max() else 0
@@ -40,3 +46,4 @@ expect dialogue(`"Sure?" he says. "Quite." "Good."`).lines()
   == [`"Sure?" he says. "Quite."`, `"Good."`]
 
 expect side_by_side([["a"], ["b", "c"]], 3) == "a  b\n   c"
+expect listed(["1"], "and") == "1" and listed(["1", "2", "4"], "and") == "1, 2 and 4"

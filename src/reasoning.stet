@@ -2,7 +2,7 @@
 import ./clues { Place }
 import ./deduction { Answer, Load, Notebook, Testimony }
 import ./keepers { Keeper }
-import ./layout { labeled, paragraph, sections }
+import ./layout { labeled, listed, paragraph, sections }
 import ./puzzles { Puzzle, Stall }
 import ./yams { Yam }
 
@@ -212,10 +212,4 @@ fn either(yams: [Yam]) -> Text { listed(yams.map(yam => yam.letter()), "or") }
 
 fn names(route: [Stall]) -> Text {
   route.map(stall => stall.keeper.short_name()).join(", then ")
-}
-
-// As in "A, B or C".
-fn listed(items: [Text], conjunction: Str) -> Text {
-  if items.size < 2 { return items.join("") }
-  "{items[..items.size - 1].join(", ")} {conjunction} {items[items.size - 1]}"
 }
