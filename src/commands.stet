@@ -1,9 +1,21 @@
 // Reads a line that the player typed. A line that's refused costs the player nothing.
+import ./clues { Place }
 import ./deduction { Answer, Notebook }
+import ./grids { Patch }
 import ./keepers { Keeper }
-import ./yams { Yam }
+import ./yams { Mark, Yam }
 
-pub type Command = ask(Keeper) | call(Answer) | insist | look | notebook | hint | help | quit
+pub type Command =
+  | ask(Keeper)
+  | call(Answer)
+  | insist
+  | look
+  | notebook
+  | hint
+  | help
+  | quit
+  | grid
+  | cross_out(Patch)
 
 pub table Mistake | message: Str {
   unknown_command | "The market is loud, and that got lost. Type help for what you can do."
@@ -12,6 +24,13 @@ pub table Mistake | message: Str {
   not_in_load     | "The stray was on your head before you asked anyone. Pick one of those numbers."
   on_waybill      | "That trader is on your waybill. The stray belongs to one of the suspects."
   not_in_notebook | "That's no plate in your notebook. The stray belongs to one of the suspects."
+  no_numbers      | "At which numbers? Start with one or more of them, or with just the word all."
+  not_in_grid     | "The grid only has the numbers of the yams that you set out with."
+  no_plates       | "Which plates? Give their letters, or one field mark, after the numbers."
+  unknown_plate   | "One of those is no plate in your notebook. Type notebook to see the plates."
+  mark_not_alone  | "Give either plates or one field mark, with nothing beside it."
+  late_number     | "The numbers go before the plates, and the word all goes in their place."
+  misplaced_not   | "The word not only goes in a pencil line, between the numbers and the plates."
 }
 
 const separators = ascii_set(" \t,.!?")
@@ -27,6 +46,8 @@ pub fn parse(line: Str, notebook: Notebook) -> Command {
     ["hint"] => :hint
     ["insist"] => :insist
     ["quit" | "exit"] => :quit
+    ["pencil"] => :grid
+    ["pencil", ..] => :cross_out(parse_pencil(words[1..], notebook))
     ["name", ..] => :call(parse_call(words[1..], notebook))
     ["ask" | "a", ..] => :ask(find_keeper(words[1..]) else fail Mistake.unknown_keeper)
     else => :ask(find_keeper(words) else fail Mistake.unknown_command)
@@ -49,6 +70,45 @@ fn parse_call(words: [Str], notebook: Notebook) -> Answer {
   yam = notebook.suspects.first_where(yam => is_called(yam, plate))
     else fail Mistake.not_in_notebook
   Answer { place, yam }
+}
+
+// Returns what to cross out: the plates that follow "not", or else all but those that are given.
+fn parse_pencil(words: [Str], notebook: Notebook) -> Patch {
+  (places, rest) = parse_places(words, notebook)
+  if rest is ["not", ..] {
+    return Patch { places, yams: parse_plates(rest[1..], notebook) }
+  }
+
+  kept = parse_plates(rest, notebook)
+  Patch { places, yams: notebook.yams().filter(yam => not kept.has(yam)) }
+}
+
+// Reads "all" or the leading numbers, and also returns the words that follow.
+fn parse_places(words: [Str], notebook: Notebook) -> (List<Place>, [Str]) {
+  if words is ["all", ..] { return (notebook.places(), words[1..]) }
+  end = words.find_where(word => word.to_int() is none) else words.size
+  numbers = words[..end].filter_map(word => word.to_int())
+  if numbers.is_empty() { fail Mistake.no_numbers }
+  if not numbers.all(number => 1 <= number <= notebook.load_height()) { fail Mistake.not_in_grid }
+  (notebook.places().filter(place => numbers.has(place)), words[end..])
+}
+
+// Accepts plates, or one field mark, which stands for every plate that shows it.
+fn parse_plates(words: [Str], notebook: Notebook) -> List<Yam> {
+  if words.is_empty() { fail Mistake.no_plates }
+  if words.has("not") { fail Mistake.misplaced_not }
+  if words.any(word => word == "all" or word.to_int() is not none) { fail Mistake.late_number }
+  if words.filter_map(word => Mark.from_name(word)).first() is some(mark) {
+    if words.size > 1 { fail Mistake.mark_not_alone }
+    return notebook.yams().filter(yam => yam.shows(mark))
+  }
+
+  named = words.map(word => parse_plate(word, notebook))
+  notebook.yams().filter(yam => named.has(yam))
+}
+
+fn parse_plate(word: Str, notebook: Notebook) -> Yam {
+  notebook.yams().first_where(yam => is_called(yam, word)) else fail Mistake.unknown_plate
 }
 
 // Accepts each way that the game writes a yam: "a", "[a]", "akosua" or "akosua's".

@@ -29,3 +29,23 @@ test "a slip is refused, and isn't taken for a question or a call" {
   expect read(each("name 1 b", "name 1 Baffour's")) fails :on_waybill
   expect read(each("name 1 c", "name 1 2", "name 1 []", "name 1 a's")) fails :not_in_notebook
 }
+
+// The sample's waybill is B and L, and its suspects are A and K.
+test "a pencil line gives the plates to cross out" {
+  expect read("Pencil") == :grid
+  expect read(each("pencil 3 not b a", "PENCIL 3, 3 NOT Akosua's, [B], baffour", "pencil 3 l k"))
+    == :cross_out(Patch { places: [3], yams: [:baffour, :akosua] })
+  expect read(each("pencil all not forked", "pencil 3 1 2 blunt"))
+    == :cross_out(Patch { places: [1, 2, 3], yams: [:lariba, :akosua] })
+  expect read("pencil 1 not sandy") == :cross_out(Patch { places: [1], yams: [] })
+}
+
+test "a slip of the pencil is refused for what it is" {
+  expect read(each("pencil b", "pencil not b", "pencil b 3", "pencil 1-3 b")) fails :no_numbers
+  expect read(each("pencil 0 b", "pencil 1 4 b", "pencil -1 not b")) fails :not_in_grid
+  expect read(each("pencil 3", "pencil all", "pencil 3 not")) fails :no_plates
+  expect read(each("pencil 3 b c", "pencil 3 not ba", "pencil 3 toe")) fails :unknown_plate
+  expect read(each("pencil 3 red muddy", "pencil 3 b red", "pencil 3 red b")) fails :mark_not_alone
+  expect read(each("pencil 1 b 2 l", "pencil all 3 b", "pencil 3 all b")) fails :late_number
+  expect read(each("pencil 3 b not l", "pencil 3 not not b")) fails :misplaced_not
+}

@@ -25,6 +25,9 @@ pub fn Notebook.yams(self) -> List<Yam> { @waybill + @suspects }
 
 pub fn Notebook.load_height(self) -> Size { @waybill.size + 1 }
 
+// The numbers of the yams that she set out with, from the bottom up.
+pub fn Notebook.places(self) -> List<Place> { List.filled_by(@load_height(), index => index + 1) }
+
 // A load has no yam twice, none from outside the notebook, and no two that are off the waybill.
 pub spec fn Notebook.allows(self, load: [Yam]) -> Bool {
   load.size == @waybill.size + 1 and @allows_start(load)

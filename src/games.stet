@@ -1,5 +1,7 @@
 // The rules of play. The puzzle is private here, so that no screen can show the stack too early.
+import ./clues { Place }
 import ./deduction { Answer, Load, Notebook, Testimony }
+import ./grids { Grid, Patch }
 import ./puzzles { Kilos, Puzzle, Stall }
 
 pub type Ending = proved | guessed | wrong(Answer) | dropped(Stall) | gave_up
@@ -8,12 +10,15 @@ pub type Reply = told | too_heavy | already_asked
 
 pub type Hint = heard_enough | ask(Stall) | out_of_reach
 
+pub data EmptyRows { places: List<Place> }
+
 // `warned_about` is the stall whose yam the porter has just been told she can't carry.
 pub type Game {
   puzzle: Puzzle,
   pub readonly asked: List<Stall> = [],
   pub readonly warned_about: Stall? = none,
   pub readonly ending: Ending? = none,
+  pub readonly grid: Grid = Grid(),
 }
   claim @puzzle.is_well_formed() and @puzzle.can_walk(@asked)
   // Exactly one yam in the stack is off the waybill, however many she has been handed.
@@ -58,6 +63,7 @@ pub spec fn Game.looks_like(self, other: Game) -> Bool {
     and identical(@asked, other.asked)
     and identical(@warned_about, other.warned_about)
     and identical(@ending, other.ending)
+    and identical(@grid, other.grid)
     and identical(@heard(), other.heard())
 }
 
@@ -139,6 +145,23 @@ pub fn Game.call(edit self, answer: Answer) {
   } else {
     :guessed
   }
+}
+
+pub fn Game.cross_out(edit self, patch: Patch) {
+  // It's free, and a patch that's refused changes nothing.
+  claim identical(self, Game { ..old self, grid: @grid })
+  claim if fails { identical(self, old self) }
+
+  // It's refused just when it would leave some row with no plate.
+  claim fails == any place in 1..=@notebook().load_height() {
+    every yam in @notebook().yams() {
+      (old @grid).is_crossed(place, yam) or patch.covers(place, yam)
+    }
+  }
+
+  places = @grid.rows_emptied_by(patch, @puzzle.notebook)
+  if not places.is_empty() { fail EmptyRows { places } }
+  @grid.cross_out(patch)
 }
 
 pub fn Game.give_up(edit self) {

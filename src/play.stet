@@ -3,6 +3,7 @@ part secrecy
 
 import ./commands { Command }
 import ./games { Game }
+import ./grids { Patch }
 import ./keepers { Keeper }
 import ./layout { sections }
 import ./puzzles { Stall }
@@ -30,6 +31,8 @@ fn obey(edit game: Game, command: Command) -> Text {
     :help => return screens.help
     :hint => return story.hint(game.hint())
     :ask(keeper) => return ask(edit game, keeper)
+    :grid => return screens.grid(game)
+    :cross_out(patch) => return cross_out(edit game, patch)
     :insist => game.insist()
     :call(answer) => game.call(answer)
     :quit => game.give_up()
@@ -46,4 +49,9 @@ fn ask(edit game: Game, keeper: Keeper) -> Text {
     :too_heavy => story.warning(game, stall)
     :already_asked => story.already_asked(stall)
   }
+}
+
+fn cross_out(edit game: Game, patch: Patch) -> Text {
+  game.cross_out(patch) catch emptied { return story.empty_rows(emptied.places) }
+  screens.grid(game)
 }

@@ -1,8 +1,10 @@
 // What the player sees while the game is on.
 import unicode
+import ./clues { Place }
 import ./column
 import ./deduction { Testimony }
 import ./games { Game }
+import ./grids { Grid }
 import ./layout
 import ./plates
 import ./puzzles { Stall }
@@ -10,7 +12,7 @@ import ./yams { Yam }
 
 const picture_width = 36
 
-pub const prompt = "What now? (ask NAME, name NUMBER LETTER, notebook, hint, help)"
+pub const prompt = "What now? (ask NAME, name NUMBER LETTER, pencil, notebook, hint, help)"
 
 pub const help = """
   ask NAME            Hear what a stallholder sees, and take their yam.
@@ -19,6 +21,10 @@ pub const help = """
   notebook            Show the plates.
   hint                Learn whom to ask next, or that you've heard enough.
   quit                Let the lorry go, and see the answer.
+
+  pencil              Show your grid: the plates that are left at each number.
+  pencil 3 not H M    Cross out those plates at number 3.
+  pencil 3 H M        Cross out all the others there.
 
   You set out with one yam from each trader on the waybill, and one stray from
   a suspect, in an order that you don't know. They're numbered from the bottom.
@@ -37,6 +43,10 @@ pub const help = """
 
   A professional sees which marks tell the suspects apart before she asks, and
   saves some neck for whoever will look at those.
+
+  The pencil is free. Give it several numbers, or all, and in place of plates
+  you can give one field mark, as in "pencil 4 5 not forked". Every row has to
+  keep a plate.
   """
 
 pub fn notebook(game: Game) -> Text {
@@ -109,6 +119,20 @@ fn clues(load_height: Size, asked: [Stall], heard: [Testimony]) -> Text {
   }
 
   rows.join("\n")
+}
+
+pub fn grid(game: Game) -> Text {
+  notebook = game.notebook()
+  rows = notebook.places().reversed().map(place => {
+    waybill = letters_left(game.grid, place, notebook.waybill)
+    "{place}  {waybill}  {letters_left(game.grid, place, notebook.suspects)}"
+  })
+
+  rows.join("\n")
+}
+
+fn letters_left(pencil: Grid, place: Place, yams: [Yam]) -> Text {
+  yams.map(yam => if pencil.is_crossed(place, yam) { "." } else { yam.letter() }).join(" ")
 }
 
 fn stalls(game: Game) -> Text {

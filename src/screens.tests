@@ -52,3 +52,8 @@ test "the help explains both halves of never two" {
   expect told.contains(`never two" means that some muddy one lies just above a forked one, and`)
   expect told.contains("no muddy one anywhere in the stack lies just above two forked ones.")
 }
+
+test "the prompt offers the pencil, and the help explains it" {
+  expect prompt.contains("pencil") and prompt.size <= layout.width
+  expect help.lines().any(line => line.starts_with("pencil "))
+}

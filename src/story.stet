@@ -1,8 +1,9 @@
 // The telling: how the day begins, what happens at a stall, and how it ends.
 import ./banter
+import ./clues { Place }
 import ./deduction { Answer }
 import ./games { Ending, Game, Hint }
-import ./layout { dialogue, paragraph, sections }
+import ./layout { dialogue, listed, paragraph, sections }
 import ./puzzles { Stall }
 import ./reasoning
 
@@ -64,6 +65,13 @@ pub fn hint(hint: Hint) -> Text {
 }
 
 pub const nothing_to_insist_on = "Nobody is arguing with you."
+
+pub fn empty_rows(places: [Place]) -> Text {
+  "That would leave no plate at {numbers(places)}, so nothing was crossed out."
+}
+
+// As in "1, 2 and 4".
+fn numbers(places: [Place]) -> Text { listed(places.map(place => "{place}"), "and") }
 
 pub fn ending(game: Game, how: Ending) -> Text {
   proved require game.ending == how

@@ -1,0 +1,79 @@
+// The owner's cases for the pencil, played a line at a time. Each is day 12 of the usual level: the
+// waybill is C, F, H and M, the suspects are A, B and G, and the load is H-M-A-C-F.
+import ./dealer
+import ./games { Game }
+import ./play { respond }
+
+const day_12 = dealer.deal(:usual, 12)
+
+const whole_grid = """
+  5  C F H M  A B G
+  4  C F H M  A B G
+  3  C F H M  A B G
+  2  C F H M  A B G
+  1  C F H M  A B G
+  """
+
+fn after(lines: [Str]) -> Game {
+  var game = Game(day_12)
+  for line in lines { _ = respond(edit game, line) }
+  game
+}
+
+fn row(take game: Game, place: Int) -> Text { respond(edit game, "pencil").lines()[5 - place] }
+
+// Returns the refusal, once it's seen to have changed nothing.
+fn refusal(before: Game, line: Str) -> Text {
+  var game = before
+  reply = respond(edit game, line)
+  expect game == before
+  reply.replace("\n", " ")
+}
+
+test "day 12 keeps its puzzle" {
+  expect day_12.load == [:hawa, :mansa, :akosua, :comfort, :fuseini]
+  expect after(["vida", "tetteh", "kojo", "pokua"]).heard().map(heard => heard.clue.sentence()) == [
+    "The highest forked one is number 4.",
+    "Exactly 4 in the whole stack are blunt.",
+    "Exactly 3 of the bottom three are bristled.",
+    "No muddy one touches a forked one.",
+  ]
+}
+
+test "the grid has a row for each starting number, however many yams are added" {
+  var game = after(["vida", "tetteh"][..each(0..=2)])
+  expect respond(edit game, "pencil") == whole_grid
+}
+
+test "a mark stands for every plate that shows it" {
+  var game = after(["vida", "pencil 4 forked"])
+  expect respond(edit game, "pencil 5 not forked") == """
+    5  . F H M  . B .
+    4  C . . .  A . G
+    3  C F H M  A B G
+    2  C F H M  A B G
+    1  C F H M  A B G
+    """
+}
+
+test "keeping some plates crosses out the others, and restores nothing" {
+  expect row(after(["pencil 3 not H M"]), 3) == "3  C F . .  A B G"
+  expect row(after(["pencil 3 H M"]), 3) == "3  . . H M  . . ."
+  expect row(after(["pencil 3 not H", "pencil 3 H M"]), 3) == "3  . . . M  . . ."
+}
+
+test "a line that would empty a row is refused whole, and names just those rows" {
+  game = after(["vida", "pencil 4 forked"])
+  expect refusal(game, "pencil 3 4 muddy")
+    == "That would leave no plate at 4, so nothing was crossed out."
+  expect refusal(after(["pencil 4 1 2 forked"]), "pencil all not C A G")
+    == "That would leave no plate at 1, 2 and 4, so nothing was crossed out."
+}
+
+test "a bad pencil line says what's wrong, and changes nothing" {
+  game = after(["vida", "pencil 4 forked"])
+  expect refusal(game, each("pencil 6 not H", "pencil 0 H")).contains("that you set out with")
+  expect refusal(game, each("pencil 3", "pencil 3 not")).starts_with("Which plates?")
+  expect refusal(game, "pencil 3 H K").contains("no plate in your notebook")
+  expect refusal(game, each("pencil 3 forked red", "pencil 3 forked H")).contains("one field mark")
+}
