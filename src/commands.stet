@@ -16,6 +16,7 @@ pub type Command =
   | quit
   | grid
   | cross_out(Patch)
+  | rub(Patch)
 
 pub table Mistake | message: Str {
   unknown_command | "The market is loud, and that got lost. Type help for what you can do."
@@ -48,6 +49,7 @@ pub fn parse(line: Str, notebook: Notebook) -> Command {
     ["quit" | "exit"] => :quit
     ["pencil"] => :grid
     ["pencil", ..] => :cross_out(parse_pencil(words[1..], notebook))
+    ["rub", ..] => :rub(parse_rub(words[1..], notebook))
     ["name", ..] => :call(parse_call(words[1..], notebook))
     ["ask" | "a", ..] => :ask(find_keeper(words[1..]) else fail Mistake.unknown_keeper)
     else => :ask(find_keeper(words) else fail Mistake.unknown_command)
@@ -81,6 +83,15 @@ fn parse_pencil(words: [Str], notebook: Notebook) -> Patch {
 
   kept = parse_plates(rest, notebook)
   Patch { places, yams: notebook.yams().filter(yam => not kept.has(yam)) }
+}
+
+// Returns what to restore, which is whole rows if no plates are given.
+fn parse_rub(words: [Str], notebook: Notebook) -> Patch {
+  (places, rest) = parse_places(words, notebook)
+  Patch {
+    places,
+    yams: if rest.is_empty() { notebook.yams() } else { parse_plates(rest, notebook) },
+  }
 }
 
 // Reads "all" or the leading numbers, and also returns the words that follow.

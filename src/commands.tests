@@ -49,3 +49,12 @@ test "a slip of the pencil is refused for what it is" {
   expect read(each("pencil 1 b 2 l", "pencil all 3 b", "pencil 3 all b")) fails :late_number
   expect read(each("pencil 3 b not l", "pencil 3 not not b")) fails :misplaced_not
 }
+
+test "a rub line gives the plates to restore" {
+  expect read("rub 2") == :rub(Patch { places: [2], yams: [:baffour, :lariba, :akosua, :kwame] })
+  expect read(each("rub all red", "rub 1 2 3 [K] Akosua's"))
+    == :rub(Patch { places: [1, 2, 3], yams: [:akosua, :kwame] })
+
+  // A mark that no plate shows isn't taken for the whole row.
+  expect read("rub 2 sandy") == :rub(Patch { places: [2], yams: [] })
+}

@@ -164,6 +164,12 @@ pub fn Game.cross_out(edit self, patch: Patch) {
   @grid.cross_out(patch)
 }
 
+pub fn Game.rub(edit self, patch: Patch) {
+  claim identical(self, Game { ..old self, grid: @grid })
+
+  @grid.rub(patch)
+}
+
 pub fn Game.give_up(edit self) {
   require @ending is none
 

@@ -29,6 +29,17 @@ pub fn Grid.cross_out(edit self, patch: Patch) {
   @crossings.extend(patch.places.flat_map(place => patch.yams.map(yam => Crossing { place, yam })))
 }
 
+pub fn Grid.rub(edit self, patch: Patch) {
+  claim every place: Place {
+    every yam: Yam {
+      @is_crossed(place, yam)
+        == ((old self).is_crossed(place, yam) and not patch.covers(place, yam))
+    }
+  }
+
+  @crossings.retain(crossing => not patch.covers(crossing.place, crossing.yam))
+}
+
 // Returns the rows that would have no plate left if this patch were crossed out too.
 pub fn Grid.rows_emptied_by(self, patch: Patch, notebook: Notebook) -> List<Place> {
   notebook.places().filter(place => {

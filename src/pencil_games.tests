@@ -77,3 +77,19 @@ test "a bad pencil line says what's wrong, and changes nothing" {
   expect refusal(game, "pencil 3 H K").contains("no plate in your notebook")
   expect refusal(game, each("pencil 3 forked red", "pencil 3 forked H")).contains("one field mark")
 }
+
+test "rub restores a row, or just the plates that it's given" {
+  expect row(after(["pencil 3 G", "rub 3 H"]), 3) == "3  . . H .  . . G"
+  expect row(after(["pencil 3 G", "rub 3 sandy"]), 3) == "3  C F . M  . . G"
+  var game = after(["pencil 3 4 G", "rub 3"])
+  expect row(game, 3) == "3  C F H M  A B G" and row(game, 4) == "4  . . . .  . . G"
+  expect respond(edit game, "rub all") == whole_grid
+}
+
+test "a bad rub line says what's wrong, and changes nothing" {
+  game = after(["vida", "pencil 4 forked"])
+  expect refusal(game, "rub").starts_with("At which numbers?")
+  expect refusal(game, "rub 4 not C").contains("only goes in a pencil line")
+  expect refusal(game, "rub 4 6").contains("that you set out with")
+  expect refusal(game, "rub 4 H K").contains("no plate in your notebook")
+}

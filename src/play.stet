@@ -33,6 +33,7 @@ fn obey(edit game: Game, command: Command) -> Text {
     :ask(keeper) => return ask(edit game, keeper)
     :grid => return screens.grid(game)
     :cross_out(patch) => return cross_out(edit game, patch)
+    :rub(patch) => return rub(edit game, patch)
     :insist => game.insist()
     :call(answer) => game.call(answer)
     :quit => game.give_up()
@@ -53,5 +54,10 @@ fn ask(edit game: Game, keeper: Keeper) -> Text {
 
 fn cross_out(edit game: Game, patch: Patch) -> Text {
   game.cross_out(patch) catch emptied { return story.empty_rows(emptied.places) }
+  screens.grid(game)
+}
+
+fn rub(edit game: Game, patch: Patch) -> Text {
+  game.rub(patch)
   screens.grid(game)
 }

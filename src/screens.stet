@@ -25,6 +25,8 @@ pub const help = """
   pencil              Show your grid: the plates that are left at each number.
   pencil 3 not H M    Cross out those plates at number 3.
   pencil 3 H M        Cross out all the others there.
+  rub 3               Restore that whole row.
+  rub 3 H             Restore just that plate.
 
   You set out with one yam from each trader on the waybill, and one stray from
   a suspect, in an order that you don't know. They're numbered from the bottom.
@@ -44,9 +46,9 @@ pub const help = """
   A professional sees which marks tell the suspects apart before she asks, and
   saves some neck for whoever will look at those.
 
-  The pencil is free. Give it several numbers, or all, and in place of plates
-  you can give one field mark, as in "pencil 4 5 not forked". Every row has to
-  keep a plate.
+  These are free. With pencil and rub you can give several numbers, or all,
+  and in place of plates one field mark, as in "pencil 4 5 not forked". Every
+  row has to keep a plate.
   """
 
 pub fn notebook(game: Game) -> Text {

@@ -55,5 +55,6 @@ test "the help explains both halves of never two" {
 
 test "the prompt offers the pencil, and the help explains it" {
   expect prompt.contains("pencil") and prompt.size <= layout.width
-  expect help.lines().any(line => line.starts_with("pencil "))
+  command = each("pencil", "rub")
+  expect help.lines().any(line => line.starts_with("{command} "))
 }
