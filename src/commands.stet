@@ -25,13 +25,13 @@ pub table Mistake | message: Str {
   not_in_load     | "The stray was on your head before you asked anyone. Pick one of those numbers."
   on_waybill      | "That trader is on your waybill. The stray belongs to one of the suspects."
   not_in_notebook | "That's no plate in your notebook. The stray belongs to one of the suspects."
-  no_numbers      | "At which numbers? Start with one or more of them, or with just the word all."
+  no_numbers      | `At which numbers? Start with one or more of them, or with "all".`
   not_in_grid     | "The grid only has the numbers of the yams that you set out with."
   no_plates       | "Which plates? Give their letters, or one field mark, after the numbers."
   unknown_plate   | "One of those is no plate in your notebook. Type notebook to see the plates."
   mark_not_alone  | "Give either plates or one field mark, with nothing beside it."
-  late_number     | "The numbers go before the plates, and the word all goes in their place."
-  misplaced_not   | "The word not only goes in a pencil line, between the numbers and the plates."
+  late_number     | `Give either numbers or "all", and put that before the plates.`
+  misplaced_not   | `A "not" only goes in a pencil line, between the numbers and the plates.`
 }
 
 const separators = ascii_set(" \t,.!?")
