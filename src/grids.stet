@@ -14,6 +14,8 @@ pub type Grid { crossings: Set<Crossing> = Set() }
 
 pub fn Grid.new() -> Grid { Grid {} }
 
+pub fn Grid.is_blank(self) -> Bool { @crossings.is_empty() }
+
 pub fn Grid.is_crossed(self, place: Place, yam: Yam) -> Bool {
   @crossings.has(Crossing { place, yam })
 }

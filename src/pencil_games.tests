@@ -20,14 +20,16 @@ fn after(lines: [Str]) -> Game {
   game
 }
 
-fn row(take game: Game, place: Int) -> Text { respond(edit game, "pencil").lines()[5 - place] }
+fn reply(take game: Game, line: Str) -> Text { respond(edit game, line) }
+
+fn row(game: Game, place: Int) -> Text { reply(game, "pencil").lines()[5 - place] }
 
 // Returns the refusal, once it's seen to have changed nothing.
 fn refusal(before: Game, line: Str) -> Text {
   var game = before
-  reply = respond(edit game, line)
+  told = respond(edit game, line)
   expect game == before
-  reply.replace("\n", " ")
+  told.replace("\n", " ")
 }
 
 test "day 12 keeps its puzzle" {
@@ -92,4 +94,17 @@ test "a bad rub line says what's wrong, and changes nothing" {
   expect refusal(game, "rub 4 not C").contains("only goes in a pencil line")
   expect refusal(game, "rub 4 6").contains("that you set out with")
   expect refusal(game, "rub 4 H K").contains("no plate in your notebook")
+}
+
+test "the grid comes with a look or a clue just while something is crossed out" {
+  line = each("look", "ask tetteh")
+  plain = reply(after(["vida"]), line)
+  expect not plain.contains("A B G")
+
+  game = after(["vida", "pencil 4 forked", "pencil 5 not forked"])
+  shown = "YOUR PENCIL\n{reply(game, "pencil")}\n\n"
+  expect reply(game, line) == plain.replace("\nASK ", "\n{shown}ASK ")
+  expect reply(after(["vida", "pencil 3 G", "rub all"]), line) == plain
+  expect reply(after(["vida", "pencil 3 not G", "rub 3 G"]), line) == plain
+  expect reply(after(["vida", "pencil all C F H M A B G"]), line) == plain
 }

@@ -67,6 +67,7 @@ pub fn look(game: Game) -> Text {
     sections.push(clues(game.notebook().load_height(), game.asked, game.heard()))
   }
 
+  if not game.grid.is_blank() { sections.push("YOUR PENCIL\n{grid(game)}") }
   sections.push(stalls(game))
   layout.sections(sections)
 }
