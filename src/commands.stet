@@ -17,6 +17,7 @@ pub type Command =
   | grid
   | cross_out(Patch)
   | rub(Patch)
+  | check
 
 pub table Mistake | message: Str {
   unknown_command | "The market is loud, and that got lost. Type help for what you can do."
@@ -32,6 +33,7 @@ pub table Mistake | message: Str {
   mark_not_alone  | "Give either plates or one field mark, with nothing beside it."
   late_number     | `Give either numbers or "all", and put that before the plates.`
   misplaced_not   | `A "not" only goes in a pencil line, between the numbers and the plates.`
+  check_not_alone | "A check covers the whole grid. Type check, with nothing after it."
 }
 
 const separators = ascii_set(" \t,.!?")
@@ -50,6 +52,8 @@ pub fn parse(line: Str, notebook: Notebook) -> Command {
     ["pencil"] => :grid
     ["pencil", ..] => :cross_out(parse_pencil(words[1..], notebook))
     ["rub", ..] => :rub(parse_rub(words[1..], notebook))
+    ["check"] => :check
+    ["check", ..] => fail Mistake.check_not_alone
     ["name", ..] => :call(parse_call(words[1..], notebook))
     ["ask" | "a", ..] => :ask(find_keeper(words[1..]) else fail Mistake.unknown_keeper)
     else => :ask(find_keeper(words) else fail Mistake.unknown_command)

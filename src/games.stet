@@ -1,7 +1,7 @@
 // The rules of play. The puzzle is private here, so that no screen can show the stack too early.
 import ./clues { Place }
 import ./deduction { Answer, Load, Notebook, Testimony }
-import ./grids { Grid, Patch }
+import ./grids { Check, Grid, Patch }
 import ./puzzles { Kilos, Puzzle, Stall }
 
 pub type Ending = proved | guessed | wrong(Answer) | dropped(Stall) | gave_up
@@ -168,6 +168,15 @@ pub fn Game.rub(edit self, patch: Patch) {
   claim identical(self, Game { ..old self, grid: @grid })
 
   @grid.rub(patch)
+}
+
+pub fn Game.check_grid(self) -> Check {
+  // It never passes a grid that crosses out the real load.
+  claim if result is not :too_hasty(_) {
+    every index, yam in @puzzle.load { not @grid.is_crossed(index + 1, yam) }
+  }
+
+  @grid.check(@notebook(), @heard())
 }
 
 pub fn Game.give_up(edit self) {

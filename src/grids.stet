@@ -1,12 +1,15 @@
 // The pencil grid in the notebook: which plates the porter has crossed out at each number.
 import ./clues { Place }
-import ./deduction { Notebook }
+import ./deduction { Load, Notebook, Testimony }
 import ./yams { Yam }
 
 // Part of the grid: each of these plates, at each of these numbers.
 pub data Patch { places: List<Place>, yams: List<Yam> }
 
 pub fn Patch.covers(self, place: Place, yam: Yam) -> Bool { @places.has(place) and @yams.has(yam) }
+
+// How a grid compares with the clues. The places are rows, from the bottom up.
+pub type Check = too_hasty(List<Place>) | more_to_cross(List<Place>) | complete
 
 data Crossing { place: Place, yam: Yam }
 
@@ -47,4 +50,63 @@ pub fn Grid.rows_emptied_by(self, patch: Patch, notebook: Notebook) -> List<Plac
   notebook.places().filter(place => {
     notebook.yams().all(yam => @is_crossed(place, yam) or patch.covers(place, yam))
   })
+}
+
+// No load that fits the notebook and all of the testimony has this plate at this number.
+pub spec fn is_ruled_out(notebook: Notebook, heard: [Testimony], place: Place, yam: Yam) -> Bool {
+  every load: Load {
+    if notebook.allows(load) and heard.all(testimony => testimony.fits(load)) {
+      load.get(place - 1) != yam
+    }
+  }
+}
+
+pub spec fn Grid.is_hasty_at(self, notebook: Notebook, heard: [Testimony], place: Place) -> Bool {
+  any yam in notebook.yams() {
+    @is_crossed(place, yam) and not is_ruled_out(notebook, heard, place, yam)
+  }
+}
+
+pub spec fn Grid.has_more_at(self, notebook: Notebook, heard: [Testimony], place: Place) -> Bool {
+  any yam in notebook.yams() {
+    not @is_crossed(place, yam) and is_ruled_out(notebook, heard, place, yam)
+  }
+}
+
+// This isn't given the real load, so a lucky crossing is as hasty as a wrong one.
+pub fn Grid.check(self, notebook: Notebook, heard: [Testimony]) -> Check {
+  spec height = notebook.load_height()
+  claim (result is :too_hasty(_))
+    == any place in 1..=height { @is_hasty_at(notebook, heard, place) }
+  claim if result is :too_hasty(rows) {
+    every place: Place {
+      rows.has(place) == (place <= height and @is_hasty_at(notebook, heard, place))
+    }
+  }
+
+  claim if result is :more_to_cross(rows) {
+    not rows.is_empty() and every place: Place {
+      rows.has(place) == (place <= height and @has_more_at(notebook, heard, place))
+    }
+  }
+
+  claim if result is :complete {
+    every place in 1..=height { not @has_more_at(notebook, heard, place) }
+  }
+
+  loads = notebook.possible_loads(heard)
+  hasty = notebook.places().filter(place => {
+    notebook.yams().any(yam => @is_crossed(place, yam) and has_at(loads, place, yam))
+  })
+
+  if not hasty.is_empty() { return :too_hasty(hasty) }
+  unfinished = notebook.places().filter(place => {
+    notebook.yams().any(yam => not @is_crossed(place, yam) and not has_at(loads, place, yam))
+  })
+
+  if unfinished.is_empty() { :complete } else { :more_to_cross(unfinished) }
+}
+
+fn has_at(loads: [Load], place: Place, yam: Yam) -> Bool {
+  loads.any(load => load[place - 1] == yam)
 }

@@ -108,3 +108,41 @@ test "the grid comes with a look or a clue just while something is crossed out" 
   expect reply(after(["vida", "pencil 3 not G", "rub 3 G"]), line) == plain
   expect reply(after(["vida", "pencil all C F H M A B G"]), line) == plain
 }
+
+const nothing_more = "All sound. Nothing more to cross out."
+
+test "check says where there's more to cross out, as the clues come in" {
+  expect reply(after([]), "check") == nothing_more
+  expect reply(after(["vida"]), "check") == "All sound. More to cross out at 4 and 5."
+
+  var game = after(["vida", "pencil 4 forked", "pencil 5 not forked"])
+  expect reply(game, "check") == nothing_more
+  _ = respond(edit game, "ask tetteh")
+  expect reply(game, "check") == "All sound. More to cross out at 1, 2, 3 and 5."
+  _ = respond(edit game, "pencil all not Baffour's")
+  expect reply(game, "check") == nothing_more
+  _ = respond(edit game, "rub 3 B")
+  expect reply(game, "check") == "All sound. More to cross out at 3."
+}
+
+test "a lucky crossing is as hasty as a wrong one" {
+  var game = after(["vida", "tetteh", "pencil 3 A"])
+  expect reply(game, "check") == "Too hasty at 3."
+  for line in ["rub 3", "pencil 3 G"] { _ = respond(edit game, line) }
+  expect reply(game, "check") == "Too hasty at 3."
+  expect refusal(game, "pencil 3 A").contains("no plate at 3,")
+  expect row(game, 3) == "3  . . . .  . . G"
+}
+
+const solved: List<Str> = ["pencil 1 H", "pencil 2 M", "pencil 3 A", "pencil 4 C", "pencil 5 F"]
+
+test "check takes the clues together, and a later one can make a crossing sound" {
+  var game = after(["vida", "tetteh", "kojo"] + solved)
+  expect reply(game, "check") == "Too hasty at 1, 2 and 3."
+  _ = respond(edit game, "ask pokua")
+  expect reply(game, "check") == nothing_more
+}
+
+test "check takes nothing after it" {
+  expect refusal(after([]), "check 3").starts_with("A check covers the whole grid.")
+}

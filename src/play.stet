@@ -34,6 +34,7 @@ fn obey(edit game: Game, command: Command) -> Text {
     :grid => return screens.grid(game)
     :cross_out(patch) => return cross_out(edit game, patch)
     :rub(patch) => return rub(edit game, patch)
+    :check => return story.check(game.check_grid())
     :insist => game.insist()
     :call(answer) => game.call(answer)
     :quit => game.give_up()

@@ -27,6 +27,8 @@ pub const help = """
   pencil 3 H M        Cross out all the others there.
   rub 3               Restore that whole row.
   rub 3 H             Restore just that plate.
+  check               Learn which rows cross out more than the clues prove so
+                      far, or else which could cross out more.
 
   You set out with one yam from each trader on the waybill, and one stray from
   a suspect, in an order that you don't know. They're numbered from the bottom.

@@ -55,6 +55,6 @@ test "the help explains both halves of never two" {
 
 test "the prompt offers the pencil, and the help explains it" {
   expect prompt.contains("pencil") and prompt.size <= layout.width
-  command = each("pencil", "rub")
+  command = each("pencil", "rub", "check")
   expect help.lines().any(line => line.starts_with("{command} "))
 }

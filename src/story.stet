@@ -3,6 +3,7 @@ import ./banter
 import ./clues { Place }
 import ./deduction { Answer }
 import ./games { Ending, Game, Hint }
+import ./grids { Check }
 import ./layout { dialogue, listed, paragraph, sections }
 import ./puzzles { Stall }
 import ./reasoning
@@ -68,6 +69,14 @@ pub const nothing_to_insist_on = "Nobody is arguing with you."
 
 pub fn empty_rows(places: [Place]) -> Text {
   "That would leave no plate at {numbers(places)}, so nothing was crossed out."
+}
+
+pub fn check(found: Check) -> Text {
+  match found {
+    :too_hasty(places) => "Too hasty at {numbers(places)}."
+    :more_to_cross(places) => "All sound. More to cross out at {numbers(places)}."
+    :complete => "All sound. Nothing more to cross out."
+  }
 }
 
 // As in "1, 2 and 4".
