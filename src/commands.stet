@@ -1,6 +1,6 @@
 // Reads a line that the player typed. A line that's refused costs the player nothing.
 import ./clues { Place }
-import ./deduction { Answer, Notebook }
+import ./deduction { Answer, Load, Notebook }
 import ./grids { Patch }
 import ./keepers { Keeper }
 import ./yams { Mark, Yam }
@@ -18,6 +18,7 @@ pub type Command =
   | cross_out(Patch)
   | rub(Patch)
   | check
+  | suppose(Load)
 
 pub table Mistake | message: Str {
   unknown_command | "The market is loud, and that got lost. Type help for what you can do."
@@ -34,6 +35,10 @@ pub table Mistake | message: Str {
   late_number     | `Give either numbers or "all", and put that before the plates.`
   misplaced_not   | `A "not" only goes in a pencil line, between the numbers and the plates.`
   check_not_alone | "A check covers the whole grid. Type check, with nothing after it."
+  no_load         | "Suppose what? Give the plates that you set out with, from the bottom up."
+  repeated_plate  | "That has a plate twice. You set out with each waybill plate once."
+  not_one_suspect | "You set out with exactly one suspect's plate, so a load needs just one."
+  missing_plate   | "That leaves out a plate from your waybill. A load has each of them once."
 }
 
 const separators = ascii_set(" \t,.!?")
@@ -54,6 +59,7 @@ pub fn parse(line: Str, notebook: Notebook) -> Command {
     ["rub", ..] => :rub(parse_rub(words[1..], notebook))
     ["check"] => :check
     ["check", ..] => fail Mistake.check_not_alone
+    ["suppose", ..] => :suppose(parse_load(words[1..], notebook))
     ["name", ..] => :call(parse_call(words[1..], notebook))
     ["ask" | "a", ..] => :ask(find_keeper(words[1..]) else fail Mistake.unknown_keeper)
     else => :ask(find_keeper(words) else fail Mistake.unknown_command)
@@ -120,6 +126,20 @@ fn parse_plates(words: [Str], notebook: Notebook) -> List<Yam> {
 
   named = words.map(word => parse_plate(word, notebook))
   notebook.yams().filter(yam => named.has(yam))
+}
+
+// Accepts the plates of a starting load, which hyphens may join.
+fn parse_load(words: [Str], notebook: Notebook) -> Load {
+  plates = words.flat_map(word => word.split('-').filter(part => not part.is_empty()))
+  if plates.is_empty() { fail Mistake.no_load }
+  load = plates.map(plate => parse_plate(plate, notebook))
+  if load.count(yam => notebook.suspects.has(yam)) != 1 { fail Mistake.not_one_suspect }
+  for listed in notebook.waybill {
+    if load.count(yam => yam == listed) > 1 { fail Mistake.repeated_plate }
+  }
+
+  if not notebook.waybill.all(yam => load.has(yam)) { fail Mistake.missing_plate }
+  load
 }
 
 fn parse_plate(word: Str, notebook: Notebook) -> Yam {

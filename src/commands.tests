@@ -58,3 +58,15 @@ test "a rub line gives the plates to restore" {
   // A mark that no plate shows isn't taken for the whole row.
   expect read("rub 2 sandy") == :rub(Patch { places: [2], yams: [] })
 }
+
+test "a supposed load is read from the bottom up, and hyphens may join it" {
+  line = each("suppose L A B", "suppose l-a-b.", "Suppose [L]-Akosua's, baffour", "suppose l - a b")
+  expect read(line) == :suppose([:lariba, :akosua, :baffour])
+}
+
+test "a supposed load is accepted just when the notebook allows it" {
+  notebook = samples.puzzle().notebook
+  load = List.filled_by(each(1..=4), _ => each(notebook.yams()))
+  command: Command? = read("suppose {load.map(yam => yam.letter()).join("-")}") catch _ { none }
+  expect command == if notebook.possible_loads().has(load) { :suppose(load) } else { none }
+}

@@ -3,6 +3,7 @@ import ./clues { Place }
 import ./deduction { Answer, Load, Notebook, Testimony }
 import ./grids { Check, Grid, Patch }
 import ./puzzles { Kilos, Puzzle, Stall }
+import ./yams { Yam }
 
 pub type Ending = proved | guessed | wrong(Answer) | dropped(Stall) | gave_up
 
@@ -177,6 +178,25 @@ pub fn Game.check_grid(self) -> Check {
   }
 
   @grid.check(@notebook(), @heard())
+}
+
+// Returns the earliest turn whose clue would have been false of this load.
+pub fn Game.first_objection(self, load: [Yam]) -> Size? {
+  // It finds no fault with just those loads for which every clue would have been true.
+  claim (result is none) == every turn, testimony in @heard() {
+    testimony.clue.is_true_of(load + puzzles.gifts(@asked[..turn]))
+  }
+
+  claim if result is some(turn) {
+    turn < @asked.size
+      and not @heard()[turn].fits(load)
+      and every earlier in 0..turn { @heard()[earlier].fits(load) }
+  }
+
+  // The real load is never turned away.
+  claim if load == @puzzle.load { result is none }
+
+  @heard().find_where(testimony => not testimony.fits(load))
 }
 
 pub fn Game.give_up(edit self) {

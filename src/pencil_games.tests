@@ -146,3 +146,35 @@ test "check takes the clues together, and a later one can make a crossing sound"
 test "check takes nothing after it" {
   expect refusal(after([]), "check 3").starts_with("A check covers the whole grid.")
 }
+
+const fits = "That fits all you've heard."
+
+test "suppose passes any load that fits, and quotes just the earliest clue that one breaks" {
+  game = after(["vida", "tetteh"])
+  expect reply(game, each("suppose H M A C F", "suppose h-m-g-c-f")) == fits
+  expect reply(game, "suppose H M B C F") == """
+    That can't be. Teacher Tetteh told you:
+        "Exactly 4 in the whole stack are blunt."
+    """
+  expect reply(game, "suppose H M C F B") == """
+    That can't be. Sister Vida told you:
+        "The highest forked one is number 4."
+    """
+}
+
+test "suppose neither reads nor changes the grid" {
+  before = after(["vida", "tetteh", "pencil 3 G"])
+  var game = copy before
+  expect respond(edit game, "suppose H M A C F") == fits
+  expect respond(edit game, "suppose H M G F C") != fits
+  expect game == before
+}
+
+test "a bad suppose line says what's wrong, and changes nothing" {
+  game = after(["vida", "tetteh"])
+  expect refusal(game, each("suppose", "suppose -")).starts_with("Suppose what?")
+  expect refusal(game, "suppose H M A C").contains("leaves out a plate")
+  expect refusal(game, each("suppose H H A C F", "suppose H M A C F H H")).contains("a plate twice")
+  expect refusal(game, each("suppose H M A G F", "suppose H M C F")).contains("exactly one suspect")
+  expect refusal(game, each("suppose H M K C F", "suppose H M red C F")).contains("no plate in")
+}

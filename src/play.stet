@@ -35,6 +35,7 @@ fn obey(edit game: Game, command: Command) -> Text {
     :cross_out(patch) => return cross_out(edit game, patch)
     :rub(patch) => return rub(edit game, patch)
     :check => return story.check(game.check_grid())
+    :suppose(load) => return story.supposition(game, game.first_objection(load))
     :insist => game.insist()
     :call(answer) => game.call(answer)
     :quit => game.give_up()

@@ -29,6 +29,8 @@ pub const help = """
   rub 3 H             Restore just that plate.
   check               Learn which rows cross out more than the clues prove so
                       far, or else which could cross out more.
+  suppose H M A C F   Try a starting load, from the bottom up, on the clues.
+                      It has each waybill plate once, and one suspect.
 
   You set out with one yam from each trader on the waybill, and one stray from
   a suspect, in an order that you don't know. They're numbered from the bottom.

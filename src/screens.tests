@@ -55,6 +55,6 @@ test "the help explains both halves of never two" {
 
 test "the prompt offers the pencil, and the help explains it" {
   expect prompt.contains("pencil") and prompt.size <= layout.width
-  command = each("pencil", "rub", "check")
+  command = each("pencil", "rub", "check", "suppose")
   expect help.lines().any(line => line.starts_with("{command} "))
 }

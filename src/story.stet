@@ -1,6 +1,6 @@
 // The telling: how the day begins, what happens at a stall, and how it ends.
 import ./banter
-import ./clues { Place }
+import ./clues { Clue, Place }
 import ./deduction { Answer }
 import ./games { Ending, Game, Hint }
 import ./grids { Check }
@@ -37,10 +37,12 @@ pub fn visit(game: Game, stall: Stall) -> Text {
   exchange = exchanges[Int(stall.gift) % exchanges.size]  // This varies from day to day.
   sections([
     dialogue(exchange.greeting),
-    "    \"{testimony.clue.sentence()}\"",
+    quoted(testimony.clue),
     "{dialogue(exchange.favor)}\nUp goes one of {stall.gift.owner}'s, {stall.weight} kg.",
   ])
 }
+
+fn quoted(clue: Clue) -> Text { "    \"{clue.sentence()}\"" }
 
 pub fn already_asked(stall: Stall) -> Text {
   "{stall.keeper.title} has told you once, and you wrote it down. Type look to see."
@@ -77,6 +79,12 @@ pub fn check(found: Check) -> Text {
     :more_to_cross(places) => "All sound. More to cross out at {numbers(places)}."
     :complete => "All sound. Nothing more to cross out."
   }
+}
+
+// `objection` is the earliest turn whose clue the supposed load breaks.
+pub fn supposition(game: Game, objection: Size?) -> Text {
+  turn = objection else return "That fits all you've heard."
+  "That can't be. {game.asked[turn].keeper.title} told you:\n{quoted(game.heard()[turn].clue)}"
 }
 
 // As in "1, 2 and 4".
