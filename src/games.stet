@@ -119,26 +119,35 @@ pub fn Game.insist(edit self) {
   if @warned_about is some(stall) { @ending = :dropped(stall) }
 }
 
+// Does nothing if she has crossed this answer out.
 pub fn Game.call(edit self, answer: Answer) {
   require @ending is none
+  spec is_taken = not (old @grid).is_crossed(answer.place, answer.yam)
+  claim if not is_taken { identical(self, old self) }
 
-  // She wins just when the yam at that place is that trader's, and isn't on the waybill.
+  // Otherwise she wins just when the yam at that place is that trader's, and isn't on the waybill.
   claim (@ending is some(:proved | :guessed))
-    == (@puzzle.load.get(answer.place - 1) == answer.yam
+    == (is_taken
+      and @puzzle.load.get(answer.place - 1) == answer.yam
       and not @puzzle.notebook.waybill.has(answer.yam))
   claim (@ending is some(:proved | :guessed))
-    == (@puzzle.notebook.find_stray(@puzzle.load) == answer)
+    == (is_taken and @puzzle.notebook.find_stray(@puzzle.load) == answer)
 
   // It's proved just when it's the stray of every load that fits what she was told.
-  claim (@ending is some(:proved)) == every load: Load {
-    if @puzzle.notebook.allows(load) and @heard().all(testimony => testimony.fits(load)) {
-      @puzzle.notebook.find_stray(load) == answer
-    }
+  claim (@ending is some(:proved))
+    == (is_taken and every load: Load {
+      if @puzzle.notebook.allows(load) and @heard().all(testimony => testimony.fits(load)) {
+        @puzzle.notebook.find_stray(load) == answer
+      }
+    })
+
+  claim if is_taken {
+    @ending is some(:proved | :guessed) or @ending == :wrong(answer)
   }
 
-  claim @ending is some(:proved | :guessed) or @ending == :wrong(answer)
   claim @asked == old @asked
 
+  if @grid.is_crossed(answer.place, answer.yam) { return }
   @ending = if answer != @puzzle.stray() {
     :wrong(answer)
   } else if @puzzle.notebook.verdict(@heard()) == answer {

@@ -178,3 +178,27 @@ test "a bad suppose line says what's wrong, and changes nothing" {
   expect refusal(game, each("suppose H M A G F", "suppose H M C F")).contains("exactly one suspect")
   expect refusal(game, each("suppose H M K C F", "suppose H M red C F")).contains("no plate in")
 }
+
+const all_four: List<Str> = ["vida", "tetteh", "kojo", "pokua"]
+
+test "a call that's crossed out is refused in the same words, right or wrong" {
+  var game = after(all_four + ["pencil 2 3 not red"])
+  advice = "To make that call, rub it out first."
+  expect refusal(game, "name 3 A") == "You've crossed out A at 3. {advice}"
+  expect refusal(game, "name 2 G") == "You've crossed out G at 2. {advice}"
+  for line in ["name 3 A", "rub 3 A", "name 3 A"] { _ = respond(edit game, line) }
+  expect game.ending == :proved
+}
+
+test "otherwise hints and verdicts ignore the grid" {
+  lines = all_four[..each(1, 4)]
+  line = each("hint", "name 3 A")
+  expect reply(after(lines + solved), line) == reply(after(lines), line)
+}
+
+test "all four commands are free, and leave an offer to insist standing" {
+  var game = after(all_four + ["yaw"])
+  lines = ["pencil", "pencil 3 G", "pencil 3 A", "name 3 A", "rub 3", "check", "suppose H M A C F"]
+  for line in lines { _ = respond(edit game, line) }
+  expect game.warned_about is not none and game == after(all_four + ["yaw"])
+}

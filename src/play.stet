@@ -37,7 +37,10 @@ fn obey(edit game: Game, command: Command) -> Text {
     :check => return story.check(game.check_grid())
     :suppose(load) => return story.supposition(game, game.first_objection(load))
     :insist => game.insist()
-    :call(answer) => game.call(answer)
+    :call(answer) => {
+      game.call(answer)
+      if game.ending is none { return story.crossed_out(answer) }
+    }
     :quit => game.give_up()
   }
 

@@ -52,7 +52,8 @@ pub const help = """
 
   These are free. With pencil and rub you can give several numbers, or all,
   and in place of plates one field mark, as in "pencil 4 5 not forked". Every
-  row has to keep a plate.
+  row has to keep a plate. You can't call what you've crossed out until you
+  rub it out.
   """
 
 pub fn notebook(game: Game) -> Text {

@@ -73,6 +73,10 @@ pub fn empty_rows(places: [Place]) -> Text {
   "That would leave no plate at {numbers(places)}, so nothing was crossed out."
 }
 
+pub fn crossed_out(called: Answer) -> Text {
+  "You've crossed out {called.yam.letter()} at {called.place}. To make that call, rub it out first."
+}
+
 pub fn check(found: Check) -> Text {
   match found {
     :too_hasty(places) => "Too hasty at {numbers(places)}."
