@@ -52,6 +52,16 @@ pub fn Grid.rows_emptied_by(self, patch: Patch, notebook: Notebook) -> List<Plac
   })
 }
 
+// Returns the rows that cross out the yam that this load has there.
+pub fn Grid.rows_against(self, load: [Yam]) -> List<Place> {
+  claim every place: Place {
+    result.has(place) == (place <= load.size and @is_crossed(place, load[place - 1]))
+  }
+
+  places: List<Place> = List.filled_by(load.size, index => index + 1)
+  places.filter(place => @is_crossed(place, load[place - 1]))
+}
+
 // No load that fits the notebook and all of the testimony has this plate at this number.
 pub spec fn is_ruled_out(notebook: Notebook, heard: [Testimony], place: Place, yam: Yam) -> Bool {
   every load: Load {

@@ -99,6 +99,8 @@ pub fn ending(game: Game, how: Ending) -> Text {
 
   puzzle = game.revealed()
   var parts: List<Text> = [paragraph(last_scene(how, puzzle.stray())), revealed_stack(game)]
+  slips = game.grid.rows_against(puzzle.load)
+  if not slips.is_empty() { parts.push("Your pencil went wrong at {numbers(slips)}.") }
   if how is :wrong(called) {
     parts.push(reasoning.judge_wrong_call(puzzle, game.asked, called))
   }
