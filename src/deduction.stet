@@ -23,10 +23,16 @@ pub fn fitting(loads: [Load], heard: [Testimony]) -> List<Load> {
 
 pub fn Notebook.yams(self) -> List<Yam> { @waybill + @suspects }
 
+pub spec fn Notebook.has_plate(self, yam: Yam) -> Bool { @waybill.has(yam) or @suspects.has(yam) }
+
 pub fn Notebook.load_height(self) -> Size { @waybill.size + 1 }
 
 // The numbers of the yams that she set out with, from the bottom up.
-pub fn Notebook.places(self) -> List<Place> { List.filled_by(@load_height(), index => index + 1) }
+pub fn Notebook.places(self) -> List<Place> {
+  claim every place: Place { result.has(place) == (place <= @load_height()) }
+
+  List.filled_by(@load_height(), index => index + 1)
+}
 
 // A load has no yam twice, none from outside the notebook, and no two that are off the waybill.
 pub spec fn Notebook.allows(self, load: [Yam]) -> Bool {

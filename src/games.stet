@@ -26,6 +26,12 @@ pub type Game {
   claim (@puzzle.load + @asked.map(stall => stall.gift)).count(
     yam => not @puzzle.notebook.waybill.has(yam)
   ) == 1
+  // Every row of the grid keeps a plate.
+  claim every place in 1..=@puzzle.notebook.load_height() {
+    any yam: Yam {
+      @puzzle.notebook.has_plate(yam) and not @grid.is_crossed(place, yam)
+    }
+  }
   // She never carries more than she can.
   claim puzzles.weight(@asked) <= @puzzle.allowance
   // She's only warned about a yam that really is too heavy.
@@ -99,6 +105,7 @@ pub fn Game.ask(edit self, stall: Stall) -> Reply {
   claim @asked == if result is :told { old @asked + [stall] } else { old @asked }
   claim @warned_about == if result is :too_heavy { stall } else { none }
   claim (result is :already_asked) == (old @asked).has(stall)
+  claim identical(@grid, old @grid)
 
   @warned_about = none
   if @asked.has(stall) { return :already_asked }
@@ -161,12 +168,18 @@ pub fn Game.cross_out(edit self, patch: Patch) {
   // It's free, and a patch that's refused changes nothing.
   claim identical(self, Game { ..old self, grid: @grid })
   claim if fails { identical(self, old self) }
+  claim if succeeds {
+    every place: Place {
+      every yam: Yam {
+        @grid.is_crossed(place, yam)
+          == ((old @grid).is_crossed(place, yam) or patch.covers(place, yam))
+      }
+    }
+  }
 
   // It's refused just when it would leave some row with no plate.
   claim fails == any place in 1..=@notebook().load_height() {
-    every yam in @notebook().yams() {
-      (old @grid).is_crossed(place, yam) or patch.covers(place, yam)
-    }
+    (old @grid).is_emptied_at(patch, @notebook(), place)
   }
 
   places = @grid.rows_emptied_by(patch, @puzzle.notebook)
@@ -176,11 +189,24 @@ pub fn Game.cross_out(edit self, patch: Patch) {
 
 pub fn Game.rub(edit self, patch: Patch) {
   claim identical(self, Game { ..old self, grid: @grid })
+  claim every place: Place {
+    every yam: Yam {
+      @grid.is_crossed(place, yam)
+        == ((old @grid).is_crossed(place, yam) and not patch.covers(place, yam))
+    }
+  }
 
   @grid.rub(patch)
 }
 
 pub fn Game.check_grid(self) -> Check {
+  // It passes a grid just when no load that fits what she was told has a plate that's crossed out.
+  claim (result is not :too_hasty(_)) == every load: Load {
+    if @puzzle.notebook.allows(load) and @heard().all(testimony => testimony.fits(load)) {
+      every index, yam in load { not @grid.is_crossed(index + 1, yam) }
+    }
+  }
+
   // It never passes a grid that crosses out the real load.
   claim if result is not :too_hasty(_) {
     every index, yam in @puzzle.load { not @grid.is_crossed(index + 1, yam) }
@@ -192,9 +218,7 @@ pub fn Game.check_grid(self) -> Check {
 // Returns the earliest turn whose clue would have been false of this load.
 pub fn Game.first_objection(self, load: [Yam]) -> Size? {
   // It finds no fault with just those loads for which every clue would have been true.
-  claim (result is none) == every turn, testimony in @heard() {
-    testimony.clue.is_true_of(load + puzzles.gifts(@asked[..turn]))
-  }
+  claim (result is none) == @heard().all(testimony => testimony.fits(load))
 
   claim if result is some(turn) {
     turn < @asked.size

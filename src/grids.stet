@@ -45,8 +45,19 @@ pub fn Grid.rub(edit self, patch: Patch) {
   @crossings.retain(crossing => not patch.covers(crossing.place, crossing.yam))
 }
 
-// Returns the rows that would have no plate left if this patch were crossed out too.
+// The row would have no plate left if this patch were crossed out too.
+pub spec fn Grid.is_emptied_at(self, patch: Patch, notebook: Notebook, place: Place) -> Bool {
+  every yam: Yam {
+    if notebook.has_plate(yam) { @is_crossed(place, yam) or patch.covers(place, yam) }
+  }
+}
+
 pub fn Grid.rows_emptied_by(self, patch: Patch, notebook: Notebook) -> List<Place> {
+  claim every place: Place {
+    result.has(place)
+      == (place <= notebook.load_height() and @is_emptied_at(patch, notebook, place))
+  }
+
   notebook.places().filter(place => {
     notebook.yams().all(yam => @is_crossed(place, yam) or patch.covers(place, yam))
   })
@@ -72,14 +83,16 @@ pub spec fn is_ruled_out(notebook: Notebook, heard: [Testimony], place: Place, y
 }
 
 pub spec fn Grid.is_hasty_at(self, notebook: Notebook, heard: [Testimony], place: Place) -> Bool {
-  any yam in notebook.yams() {
+  any yam: Yam {
     @is_crossed(place, yam) and not is_ruled_out(notebook, heard, place, yam)
   }
 }
 
 pub spec fn Grid.has_more_at(self, notebook: Notebook, heard: [Testimony], place: Place) -> Bool {
-  any yam in notebook.yams() {
-    not @is_crossed(place, yam) and is_ruled_out(notebook, heard, place, yam)
+  any yam: Yam {
+    notebook.has_plate(yam)
+      and not @is_crossed(place, yam)
+      and is_ruled_out(notebook, heard, place, yam)
   }
 }
 
@@ -104,19 +117,27 @@ pub fn Grid.check(self, notebook: Notebook, heard: [Testimony]) -> Check {
     every place in 1..=height { not @has_more_at(notebook, heard, place) }
   }
 
-  loads = notebook.possible_loads(heard)
-  hasty = notebook.places().filter(place => {
-    notebook.yams().any(yam => @is_crossed(place, yam) and has_at(loads, place, yam))
-  })
-
+  possible = possible_plates(notebook, heard)
+  hasty = notebook.places().filter(place => possible[place - 1].any(yam => @is_crossed(place, yam)))
   if not hasty.is_empty() { return :too_hasty(hasty) }
   unfinished = notebook.places().filter(place => {
-    notebook.yams().any(yam => not @is_crossed(place, yam) and not has_at(loads, place, yam))
+    notebook.yams().any(yam => not @is_crossed(place, yam) and not possible[place - 1].has(yam))
   })
 
   if unfinished.is_empty() { :complete } else { :more_to_cross(unfinished) }
 }
 
-fn has_at(loads: [Load], place: Place, yam: Yam) -> Bool {
-  loads.any(load => load[place - 1] == yam)
+// Lists the plates that could be at each number, from the bottom up.
+fn possible_plates(notebook: Notebook, heard: [Testimony]) -> List<List<Yam>> {
+  claim result.size == notebook.load_height()
+  claim every place in 1..=result.size {
+    every yam: Yam {
+      result[place - 1].has(yam) == not is_ruled_out(notebook, heard, place, yam)
+    }
+  }
+
+  loads = notebook.possible_loads(heard)
+  List.filled_by(notebook.load_height(), index => {
+    notebook.yams().filter(yam => loads.any(load => load[index] == yam))
+  })
 }

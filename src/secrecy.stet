@@ -12,7 +12,8 @@ pub proof fn opening_hides_the_load(one: Game, other: Game) {
   prove story.opening(one) == story.opening(other)
 }
 
-// Whatever the command, both games print the same reply, and still look alike afterward.
+// Whatever the command, both games print the same reply, and still look alike afterward. That takes
+// in the pencil's four commands, and the refusal of a call that's crossed out.
 pub fn reply_hides_the_load(edit one: Game, edit other: Game, command: Command) -> ProofOnly<Bool> {
   proved require one.looks_like(other) and one.ending is none
   claim result
