@@ -29,3 +29,18 @@ for day in $(seq 1 20); do
   grep -qF 'So the stray is number' out
   test -z "$(awk 'length > 78' out)"
 done
+
+# The pencil on the tallest load, with the longest lists of rows, and with lines of about 8 MB.
+many() { yes "$1" | head -n 2000000 | tr '\n' ' '; }
+{
+  printf '%s\n' 'pencil all forked' 'pencil all blunt' check
+  echo "pencil $(many '1 2') not red"
+  echo "rub all $(many red)"
+  echo "suppose $(many a-b)"
+  printf '%s\n' 'pencil 1 not forked' esi kojo yaw musa vida tetteh serwaa pokua check insist
+} | "$PROGRAM" --level hard --day 1 > out
+grep -qF 'no plate at 1, 2, 3, 4, 5 and 6,' out
+grep -qxF 'Too hasty at 1, 2, 3, 4, 5 and 6.' out
+grep -qF 'one field mark' out
+grep -q '^Your pencil went wrong at ' out
+test -z "$(awk 'length > 78' out)"
