@@ -23,6 +23,29 @@ The levels `easy`, `usual` and `hard` start you with four, five and six yams.
 You're shown what each stallholder looks for, and what their yam weighs, before you ask. They see
 the yams that you've already been handed, so the order matters.
 
+### The pencil
+Your notebook has a grid, with a row for each number that you set out with. A row has the waybill's
+letters and then the suspects', with a dot for each one that you've crossed out:
+`4  C . . .  A . G`. While anything is crossed out, the grid comes with `look` and with each clue.
+
+| Type | To |
+|-|-|
+| `pencil` | see the grid |
+| `pencil 3 not H M` | cross out those plates at number 3 |
+| `pencil 3 H M` | cross out all the others there. This restores nothing |
+| `rub 3`, `rub 3 H` | restore that whole row, or just that plate |
+| `check` | learn which rows have a crossing that isn't sound, or else which could take another |
+| `suppose H M A C F` | try a starting load, from the bottom up, and hear the first clue it breaks |
+
+`pencil` and `rub` take several numbers, or `all`. In place of plates they take one field mark, as
+in `pencil 4 5 not forked`, which stands for every plate that shows it. A line that would leave a
+row empty is refused. A crossing is sound if no load that fits the notebook and your clues has that
+plate at that number, so a lucky one isn't. A supposed load has each waybill plate once and one
+suspect, and hyphens may join its letters.
+
+All four are free. You can't call what you've crossed out until you rub it out, and the ending says
+where you crossed out a yam that was really there.
+
 ## What's proved, checked and tested
 The proofs are about moves and clues as data, and not about the English that stands for them.
 
@@ -38,12 +61,21 @@ The proofs are about moves and clues as data, and not about the English that sta
 - A question adds exactly one yam if it's new and you can afford it, and otherwise adds none. You
   never carry more than your limit.
 - The load only falls under a yam that was first refused as too heavy.
-- A call wins exactly when it gives the stray's place and owner. It counts as proved exactly when no
-  load that fits the notebook and the words of your clues has another answer.
+- A call that you've crossed out changes nothing. Any other wins exactly when it gives the stray's
+  place and owner. It counts as proved exactly when no load that fits the notebook and the words of
+  your clues has another answer.
 - A hint is right about whether you've heard enough, and whether a proof is still in reach. If it
   names a stallholder, you can ask them and still afford a proof.
 - Once a puzzle is dealt, only the clues and the hints tell you anything about the load before the
   ending. The market that's dealt can still hint a little, since it has to allow a proof.
+- So `pencil`, `rub`, `check` and `suppose` reply alike for any loads that bring the same clues.
+- `check` passes a grid exactly when every crossing is sound, and so never one that crosses out the
+  real load.
+- Crossing out and rubbing out change just the plates and numbers that they're given, and nothing
+  else in the game. Crossing out is refused, whole, exactly when it would leave a row empty. Working
+  out which plates and numbers a line means is only tested.
+- `suppose` passes a load exactly when it fits every clue, with the yams that were on top at the
+  time. Otherwise it finds the earliest clue that the load breaks.
 - Each step of the ending's reasoning keeps just the loads that fit the clues quoted so far, and
   what it says about a place is true of all of those. A wrong call is traced to the clue that ruled
   it out, if one did.
@@ -61,6 +93,8 @@ The proofs are about moves and clues as data, and not about the English that sta
   away.
 - All that's printed: the screens, the warnings, the words of a hint or an ending, and the revealed
   stack.
+- That the rows named by `check`, by a refused crossing and by the ending are the right ones. Each
+  search for them is proved, but not what it's given or what's printed from it.
 - That the ending's reasoning picks the right questions to explain, and gets all the way to the
   stray.
 - That the draw favors no number or suspect, over 100,000 days on each level, and follows no short
@@ -71,3 +105,5 @@ The proofs are about moves and clues as data, and not about the English that sta
 A referee who reads only the printed lines, and tries every load, judges random games on all three
 levels, ended by a call, a drop or a quit. It checks each reply to a question, each row of the
 revealed stack, and that each finding in the reasoning follows from the clues quoted up to there.
+A slow model of the pencil, which also reads only the printed lines, checks the replies to random
+`pencil`, `rub`, `check` and `suppose` lines on all three levels.

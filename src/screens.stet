@@ -32,6 +32,11 @@ pub const help = """
   suppose H M A C F   Try a starting load, from the bottom up, on the clues.
                       It has each waybill plate once, and one suspect.
 
+  Those four commands are free. With pencil and rub you can give several
+  numbers, or all, and in place of plates one field mark, as in
+  "pencil 4 5 not forked". Every row has to keep a plate. You can't call what
+  you've crossed out until you rub it out.
+
   You set out with one yam from each trader on the waybill, and one stray from
   a suspect, in an order that you don't know. They're numbered from the bottom.
 
@@ -49,11 +54,6 @@ pub const help = """
 
   A professional sees which marks tell the suspects apart before she asks, and
   saves some neck for whoever will look at those.
-
-  These are free. With pencil and rub you can give several numbers, or all,
-  and in place of plates one field mark, as in "pencil 4 5 not forked". Every
-  row has to keep a plate. You can't call what you've crossed out until you
-  rub it out.
   """
 
 pub fn notebook(game: Game) -> Text {
