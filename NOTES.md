@@ -1,12 +1,21 @@
 # Notes
 
 ## Open questions about the spec
-None.
+1. **What should `--sore` do on a day that it would leave with no proof?** The day has to keep its
+   stalls, and then the lower limit can break rule 3, as `--level easy --day 7 --sore 6` would. So
+   the game refuses that value for that day. Of days 1 to 1,200, `--sore 6` is refused on 11% of
+   easy ones, 17% of usual and 7% of hard, `--sore 5` on 2% to 5%, and a lower value on under 1%.
+   The game could instead take off fewer kilos, and say so.
+2. **May it hint at the stray that a named day takes a high `--sore`?** No day's stray changes, but
+   some strays take more kilos to prove. Number 4 holds the stray on 21% of the easy days that take
+   `--sore 6`, against 25% by chance. Taking off fewer kilos would tell a player just as much. A day
+   that the game chooses has no such lean.
 
 ## Rules that must always hold
 1. Everyone tells the truth about the stack as it stands when they look.
 2. Exactly one yam is the stray, however many more I'm handed.
-3. In every load, some choice of questions proves which yam it is without overloading me.
+3. In every load, some choice of questions proves which yam it is without overloading me, even
+   with a sore neck.
 4. Every clue adds one yam, and I never drop the load without being warned first.
 5. I win if I name the stray, and only then. The game calls it proved only if no other answer fits
    what I was told. A call that my grid has crossed out, right or wrong, waits until I rub that out.
@@ -20,6 +29,8 @@ None.
 10. `check` says "All sound" just when every crossing is sound, so it never passes a grid that
     crosses out the real load. A crossing is sound if no load that fits the notebook and the clues
     so far has that plate at that number.
+11. I never carry more than my sore neck can, and I'm warned before I would.
+12. Without `--sore`, nothing that a game prints is affected by that option.
 
 ## Other rules that a player would notice
 - A yam that you're handed comes from a trader on the waybill, and you see its plate and weight.
@@ -44,7 +55,8 @@ None.
 - The right number with the wrong owner loses, but the stray is out, and the scene closes with
   "RIGHT YAM, WRONG OWNER." A wrong number leaves the load unsorted, whoever is named.
 - A right call that the clues didn't prove still wins, but the ending says that it was luck.
-- Whoever you ask first, a proof is still in reach. Later choices can lose it, and `hint` says so.
+- Whoever you ask first, a proof is still in reach, unless your neck is sore. Later choices can lose
+  it, and `hint` says so.
 - A proof exists for the real load, though finding it may take luck or a hint.
 - No proof takes fewer than three questions, or two on the easy level.
 - You can never afford to ask everyone.
@@ -65,6 +77,9 @@ None.
   It quotes just the earliest clue that the load breaks, and neither reads nor changes the grid.
 - If the final grid crosses out yams that were really there, every ending gives their numbers, just
   below the stack.
+- With `--sore` and no `--day`, the game chooses a day that can be proved with all those kilos off,
+  and that choice favors no number or suspect.
+- A sore neck has the same reports, from "no complaints" on, spread over the lower limit.
 - The lorry has no clock. It leaves when you call, drop the load or quit.
 - A deal takes no more than a few seconds, even on the hard level.
 - The end of the input counts as `quit`. Every ending exits with 0, and a wrong option or unreadable
