@@ -24,8 +24,8 @@ test "gifts make it grow and lean" {
   ]
 }
 
-test "even the lightest gift brings a new creak" {
-  allowance = each(Level.all).allowance
+test "even the lightest gift brings a new creak, however sore her neck" {
+  allowance = each(Level.all).allowance - each(0..=6)
   for carried in 2..=allowance {
     expect neck_report(carried, allowance) != neck_report(carried - 2, allowance)
   }

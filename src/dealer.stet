@@ -3,7 +3,7 @@ import random
 import ./clues { Look, Place }
 import ./deduction { Answer, Load, Notebook }
 import ./keepers { Keeper }
-import ./puzzles { Kilos, Puzzle, Stall }
+import ./puzzles { Kilos, Puzzle, Soreness, Stall }
 import ./yams { Mark, Yam }
 
 // No proof is shorter than `questions`. Of the trial walks, at least `lucky_walks` find a proof.
@@ -84,6 +84,12 @@ pub fn deal(level: Level, day: Int) -> Puzzle {
       if is_forgiving(puzzle, level, rivals, edit rng) and is_fair(puzzle, level) { return puzzle }
     }
   }
+}
+
+// Returns the day's ordinary puzzle with a lower limit, or none if no proof fits within that.
+pub fn deal_sore(level: Level, day: Int, sore: Soreness) -> Puzzle? {
+  puzzle = Puzzle { ..deal(level, day), allowance: level.allowance - sore }
+  if puzzle.shortest_route() is none { none } else { puzzle }
 }
 
 // Loads that are listed together are alike, so a search for one that fits the clues ends much

@@ -91,3 +91,15 @@ test "neither the day's number nor an earlier day's stray foretells the draw" {
     for alike in by_remainder.values() + by_earlier_stray.values() { expect_even(level, alike) }
   }
 }
+
+test "a sore neck changes nothing but the limit" {
+  sore = each(1..=6)
+  expect deal_sore(:usual, 12, sore) == Puzzle { ..deal(:usual, 12), allowance: 14 - sore }
+}
+
+test "a day takes a sore neck for just as long as a proof is left" {
+  (level, day, most) = each((Level.easy, 309, 2), (Level.usual, 14, 5), (Level.hard, 3, 4))
+  for sore in 1..=6 {
+    expect (deal_sore(level, day, sore) is none) == (sore > most)
+  }
+}

@@ -6,6 +6,9 @@ import ./yams { Yam }
 
 pub type Kilos = Int where 1 <= it <= 100
 
+// The kilos that a sore neck takes off what the porter can carry.
+pub type Soreness = Int where 1 <= it <= 6
+
 // Whoever is asked tells what they see, and then hands over a yam, which goes on top.
 pub data Stall { keeper: Keeper, look: Look, gift: Yam, weight: Kilos }
 
