@@ -92,6 +92,20 @@ pub fn deal_sore(level: Level, day: Int, sore: Soreness) -> Puzzle? {
   if puzzle.shortest_route() is none { none } else { puzzle }
 }
 
+// Returns a day that takes this sore neck, and its puzzle. That's `first` or else a later day.
+pub fn find_sore_day(level: Level, first: Int, sore: Soreness) -> (Int, Puzzle) {
+  // Some strays take more kilos to prove than others, so just any later day would favor the rest.
+  lot = draw_lot(level, first)
+  var day = first
+  loop {
+    if draw_lot(level, day) == lot and deal_sore(level, day, sore) is some(puzzle) {
+      return (day, puzzle)
+    }
+
+    day += 1
+  }
+}
+
 // Loads that are listed together are alike, so a search for one that fits the clues ends much
 // sooner in a jumbled list. The order changes no puzzle, so it needn't come from the day.
 fn jumbled(take loads: List<Load>) -> List<Load> {
