@@ -4,6 +4,7 @@ import io
 import ./dealer { Level }
 import ./games { Game }
 import ./play
+import ./puzzles { Puzzle, Soreness }
 import ./screens
 
 // A day that's chosen at random is short enough to tell a friend.
@@ -13,13 +14,28 @@ const random_days = 99_999
 data Options {
   level: Level = :usual,  // how tall the stack starts
   day: Int?,              // play day N, which is always the same puzzle
+  sore: Soreness?,        // play with a sore neck, which carries N kg less, if that leaves a proof
 }
 
-Options is cli.Cli { level as "--level", day as "--day N" }
+Options is cli.Cli { level as "--level", day as "--day N", sore as "--sore N" }
 
-fn run(level: Level, day: Int) {
-  var game = Game(dealer.deal(level, day)), input = io.stdin()
-  Console.print("THE YAM OVERHEAD\nDay {day}, level {level.name}\n\n{play.begin(game)}")
+// Returns the day and its puzzle, or none if the day that was asked for can't take the sore neck.
+fn choose_puzzle(options: Options) -> (Int, Puzzle)? {
+  day = options.day else (1 + Random.below(random_days))
+  sore = options.sore else return (day, dealer.deal(options.level, day))
+  if options.day is none { return dealer.find_sore_day(options.level, day, sore) }
+  (day, try dealer.deal_sore(options.level, day, sore))
+}
+
+fn run(level: Level, day: Int, sore: Soreness?, take puzzle: Puzzle) {
+  var heading = "Day {day}, level {level.name}", replay = "--level {level.name} --day {day}"
+  if sore is some(kilos) {
+    heading += ", sore by {kilos} kg"
+    replay += " --sore {kilos}"
+  }
+
+  var game = Game(puzzle), input = io.stdin()
+  Console.print("THE YAM OVERHEAD\n{heading}\n\n{play.begin(game, sore)}")
   while game.ending is none {
     Console.print("\n{screens.prompt}")
 
@@ -28,12 +44,15 @@ fn run(level: Level, day: Int) {
     Console.print("\n{play.respond(edit game, line)}")
   }
 
-  Console.print("\nTo carry this load again, pass --level {level.name} --day {day}")
+  Console.print("\nTo carry this load again, pass {replay}")
 }
 
 fn main() -> u8 {
   options = cli.read<Options>("yam") catch e { return cli.report(e) }
-  day = options.day else (1 + Random.below(random_days))
-  run(options.level, day) catch e { return io.report(2, "yam: {e}") }
+  (day, puzzle) = choose_puzzle(options) else return cli.report(
+    cli.invalid("yam", "--sore leaves this day no proof; try fewer kilos, or another day")
+  )
+
+  run(options.level, day, options.sore, puzzle) catch e { return io.report(2, "yam: {e}") }
   0
 }

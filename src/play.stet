@@ -6,12 +6,12 @@ import ./games { Game }
 import ./grids { Patch }
 import ./keepers { Keeper }
 import ./layout { sections }
-import ./puzzles { Stall }
+import ./puzzles { Soreness, Stall }
 import ./screens
 import ./story
 
-pub fn begin(game: Game) -> Text {
-  sections([story.opening(game), screens.notebook(game), story.advice, screens.look(game)])
+pub fn begin(game: Game, sore: Soreness? = none) -> Text {
+  sections([story.opening(game, sore), screens.notebook(game), story.advice, screens.look(game)])
 }
 
 pub fn respond(edit game: Game, line: Str) -> Text {

@@ -3,13 +3,13 @@
 // called.
 part of play
 
-pub proof fn opening_hides_the_load(one: Game, other: Game) {
+pub proof fn opening_hides_the_load(one: Game, other: Game, sore: Soreness?) {
   require one.looks_like(other)
-  claim begin(one) == begin(other)
+  claim begin(one, sore) == begin(other, sore)
 
   notebook_hides_the_load(one, other)
   look_hides_the_load(one, other)
-  prove story.opening(one) == story.opening(other)
+  prove story.opening(one, sore) == story.opening(other, sore)
 }
 
 // Whatever the command, both games print the same reply, and still look alike afterward. That takes

@@ -5,24 +5,32 @@ import ./deduction { Answer }
 import ./games { Ending, Game, Hint }
 import ./grids { Check }
 import ./layout { dialogue, listed, paragraph, sections }
-import ./puzzles { Stall }
+import ./puzzles { Soreness, Stall }
 import ./reasoning
 
-pub fn opening(game: Game) -> Text {
-  sections([
-    paragraph("""
-      Kejetia market, Kumasi, and the Accra lorry is warming its engine. You are Azara, eleven
-      years a head porter, and you have never misdelivered so much as a pepper. But today the
-      depot boy stacked your pan while you signed for it. The waybill says
-      {game.notebook().waybill.size} yams. Your neck, which is never wrong, says
-      {game.notebook().load_height()}.
-      """),
-    paragraph("""
-      You can't see the top of your own head, and there's no room in this crowd to set a load
-      down. The lorry's mate has time to pull out one yam, if you can tell him which number it is
-      and whose. You open your notebook.
-      """),
-  ])
+pub fn opening(game: Game, sore: Soreness?) -> Text {
+  scene = paragraph("""
+    Kejetia market, Kumasi, and the Accra lorry is warming its engine. You are Azara, eleven
+    years a head porter, and you have never misdelivered so much as a pepper. But today the
+    depot boy stacked your pan while you signed for it. The waybill says
+    {game.notebook().waybill.size} yams. Your neck, which is never wrong, says
+    {game.notebook().load_height()}.
+    """)
+  task = paragraph("""
+    You can't see the top of your own head, and there's no room in this crowd to set a load
+    down. The lorry's mate has time to pull out one yam, if you can tell him which number it is
+    and whose. You open your notebook.
+    """)
+  kilos = sore else return sections([scene, task])
+  sections([scene, sore_neck(kilos), task])
+}
+
+fn sore_neck(kilos: Soreness) -> Text {
+  paragraph("""
+    Yesterday two men said that a deep freezer couldn't be carried to Bantama, so you carried it,
+    and invoiced them both. Your neck is too proud to complain, but it's sore, and you put the
+    damage at exactly {kilos} kg.
+    """)
 }
 
 pub const advice = """
