@@ -36,7 +36,7 @@ fn draw_lot(level: Level, day: Int) -> Lot {
 
 // The same level and day always give the same puzzle.
 pub fn deal(level: Level, day: Int) -> Puzzle {
-  claim result.is_well_formed()
+  claim result.is_well_formed() and result.allowance == level.allowance
 
   // The lot alone decides the stray, so the deal is as even as the lot is.
   spec drawn = draw_lot(level, day)
@@ -88,12 +88,36 @@ pub fn deal(level: Level, day: Int) -> Puzzle {
 
 // Returns the day's ordinary puzzle with a lower limit, or none if no proof fits within that.
 pub fn deal_sore(level: Level, day: Int, sore: Soreness) -> Puzzle? {
+  spec ordinary = deal(level, day)
+  claim if result is some(dealt) {
+    identical(dealt, Puzzle { ..ordinary, allowance: dealt.allowance })
+      and dealt.allowance == ordinary.allowance - sore
+  }
+
+  // She's never sent out with a load that she can't prove.
+  claim if result is some(dealt) { dealt.is_well_formed() and dealt.has_proof() }
+
+  // It's refused just when each of the ordinary day's proofs would overload her.
+  claim (result is none) == every route: List<Stall> {
+    if ordinary.is_proof(route) { route.sum(stall => stall.weight) > ordinary.allowance - sore }
+  }
+
   puzzle = Puzzle { ..deal(level, day), allowance: level.allowance - sore }
   if puzzle.shortest_route() is none { none } else { puzzle }
 }
 
 // Returns a day that takes this sore neck, and its puzzle. That's `first` or else a later day.
 pub fn find_sore_day(level: Level, first: Int, sore: Soreness) -> (Int, Puzzle) {
+  claim deal_sore(level, result.0, sore) == result.1
+  claim result.1.is_well_formed() and result.1.has_proof()
+
+  // The first day's lot still decides the stray, so the choice is as even as the lot is.
+  spec drawn = draw_lot(level, first)
+  claim draw_lot(level, result.0) == drawn
+  claim result.1.notebook.find_stray(result.1.load) is some(stray)
+    and stray.place == drawn.place
+    and result.1.notebook.suspects.get(drawn.suspect) == stray.yam
+
   // Some strays take more kilos to prove than others, so just any later day would favor the rest.
   lot = draw_lot(level, first)
   var day = first

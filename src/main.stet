@@ -21,6 +21,16 @@ Options is cli.Cli { level as "--level", day as "--day N", sore as "--sore N" }
 
 // Returns the day and its puzzle, or none if the day that was asked for can't take the sore neck.
 fn choose_puzzle(options: Options) -> (Int, Puzzle)? {
+  claim if options.day is none or options.sore is none { result is not none }
+
+  // It's the day that was asked for, if any, and only its limit differs, by just the sore kilos.
+  claim if result is some((chosen, puzzle))
+      and dealer.deal(options.level, chosen) returns ordinary {
+    (options.day is none or options.day == chosen)
+      and identical(puzzle, Puzzle { ..ordinary, allowance: puzzle.allowance })
+      and puzzle.allowance == ordinary.allowance - (options.sore else 0)
+  }
+
   day = options.day else (1 + Random.below(random_days))
   sore = options.sore else return (day, dealer.deal(options.level, day))
   if options.day is none { return dealer.find_sore_day(options.level, day, sore) }
@@ -28,6 +38,9 @@ fn choose_puzzle(options: Options) -> (Int, Puzzle)? {
 }
 
 fn run(level: Level, day: Int, sore: Soreness?, take puzzle: Puzzle) {
+  // No game starts unless it can be proved within its limit.
+  proved require puzzle.is_well_formed() and puzzle.has_proof()
+
   var heading = "Day {day}, level {level.name}", replay = "--level {level.name} --day {day}"
   if sore is some(kilos) {
     heading += ", sore by {kilos} kg"

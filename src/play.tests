@@ -4,7 +4,7 @@ import ./dealer { Level }
 import ./deduction { Answer }
 import ./inquest { Finish }
 import ./plates
-import ./puzzles { Puzzle }
+import ./puzzles { Puzzle, Soreness }
 import ./referee
 
 type Day = Int where 1 <= it <= 1000
@@ -111,9 +111,8 @@ test "whatever the call, the ending tells what happened" {
   }
 }
 
-test "following the hints always gives the referee a proof" {
-  set_time_limit(120s)
-  var game = Game(dealer.deal(each(Level.all), each(1..=2)))
+fn expect_proof_by_hints(puzzle: Puzzle) {
+  var game = Game(puzzle)
   market = read_notes(edit game)
   while respond(edit game, "hint").cut_text("instinct says ").1 is some(name) {
     reply = respond(edit game, "ask {name}")
@@ -125,6 +124,36 @@ test "following the hints always gives the referee a proof" {
   ending = respond(edit game, "name {call}")
   expect ending.replace("\n", " ").contains("invoice. PROVED.")
   inquest.expect_fair_ending(market, notes, :call(call), ending)
+}
+
+test "following the hints always gives the referee a proof" {
+  set_time_limit(120s)
+  expect_proof_by_hints(dealer.deal(each(Level.all), each(1..=2)))
+}
+
+test "with a sore neck, a game is fair however it ends" (
+  level: Level,
+  day: Day,
+  sore: Soreness,
+  visits: Visits,
+  plan: Plan,
+  choice: u8,
+) {
+  set_time_limit(120s)
+  play_out(dealer.find_sore_day(level, day, sore).1, visits, plan, choice)
+}
+
+test "the hints give the referee a proof on a day that's as sore as it can be" {
+  set_time_limit(120s)
+  (level, day, sore) = each((Level.easy, 7, 5), (Level.usual, 9, 4), (Level.hard, 3, 4))
+  expect_proof_by_hints(dealer.deal_sore(level, day, sore) else panic("it was refused"))
+}
+
+test "a sore day ends fairly even if the first question lost the proof" {
+  puzzle = dealer.deal_sore(:easy, 7, 5) else panic("it was refused")
+  careless = puzzle.stalls.filter(first => puzzle.shortest_route([first]) is none)
+  expect not careless.is_empty()
+  play_out(puzzle, [each(careless).keeper], each(Plan.all), 0)
 }
 
 test "the help and the notebook fit the terminal" {

@@ -87,6 +87,10 @@ pub spec fn Puzzle.is_proof(self, route: [Stall]) -> Bool {
   }
 }
 
+pub spec fn Puzzle.has_proof(self) -> Bool {
+  any route: List<Stall> { @is_proof(route) }
+}
+
 // Returns the fewest further stalls that the porter can afford and that complete a proof.
 pub fn Puzzle.shortest_route(self, asked: [Stall] = []) -> List<Stall>? {
   proved require @is_well_formed() and @can_walk(asked)

@@ -44,3 +44,15 @@ grep -qxF 'Too hasty at 1, 2, 3, 4, 5 and 6.' out
 grep -qF 'one field mark' out
 grep -q '^Your pencil went wrong at ' out
 test -z "$(awk 'length > 78' out)"
+
+# The sorest neck, with everyone asked. A day that the game chooses is never refused, though about
+# one named day in eight is.
+for level in easy usual hard; do
+  for _ in $(seq 1 20); do
+    printf '%s\n' esi kojo yaw musa vida tetteh serwaa pokua hint insist \
+      | "$PROGRAM" --level "$level" --sore 6 > out
+    grep -qx "Day [0-9]*, level $level, sore by 6 kg" out
+    grep -qF 'So the stray is number' out
+    test -z "$(awk 'length > 78' out)"
+  done
+done
