@@ -9,6 +9,7 @@ Build it with `stet build`, and then:
 
     tmp/main                          # a new load
     tmp/main --level easy --day 1     # the same load every time
+    tmp/main --day 12 --sore 3        # that day's load, with 3 kg less to spare
 
 The levels `easy`, `usual` and `hard` start you with four, five and six yams.
 
@@ -22,6 +23,16 @@ The levels `easy`, `usual` and `hard` start you with four, five and six yams.
 
 You're shown what each stallholder looks for, and what their yam weighs, before you ask. They see
 the yams that you've already been handed, so the order matters.
+
+### A sore neck
+`--sore N` takes 1 to 6 kg off what you can carry, on any level. The day keeps its load, its plates
+and its stalls, while the warnings, the hints and the ending's advice go by the lower limit. The
+game's last line has the options to give a friend.
+
+Some choice of questions still proves the stray, but a careless first one can lose that. If the day
+that you name has no proof within the lower limit, the option is refused, so try fewer kilos or
+another day. That happens on about one day in eight with `--sore 6`, and seldom below 5. Without
+`--day`, the game chooses a day that can be proved.
 
 ### The pencil
 Your notebook has a grid, with a row for each number that you set out with. A row has the waybill's
@@ -60,6 +71,11 @@ The proofs are about moves and clues as data, and not about the English that sta
   learn from what they left unsaid.
 - A question adds exactly one yam if it's new and you can afford it, and otherwise adds none. You
   never carry more than your limit.
+- A sore day is the ordinary day with just that many kilos off your limit. No game starts unless
+  some choice of questions proves its stray within that limit: the dealer checks each sore day, and
+  turns it down exactly when every proof would overload you.
+- Without `--day`, a sore neck of 1 to 6 kg is never refused. The search for a day that takes it
+  keeps the draw of the day that it starts from, so it favors no number or suspect.
 - The load only falls under a yam that was first refused as too heavy.
 - A call that you've crossed out changes nothing. Any other wins exactly when it gives the stray's
   place and owner. It counts as proved exactly when no load that fits the notebook and the words of
@@ -81,8 +97,8 @@ The proofs are about moves and clues as data, and not about the English that sta
   it out, if one did.
 
 **Checked on every deal.** It's proved that a puzzle is only dealt if it passes these checks:
-- Whoever you ask first, some choice of further questions proves the answer within your limit.
-  Finding that choice can take luck or a hint.
+- Whoever you ask first, some choice of further questions proves the answer within your limit,
+  unless your neck is sore. Finding that choice can take luck or a hint.
 - No proof takes fewer than three questions, or two on the easy level.
 - You can't afford to ask everyone.
 
@@ -100,10 +116,13 @@ The proofs are about moves and clues as data, and not about the English that sta
 - That the draw favors no number or suspect, over 100,000 days on each level, and follows no short
   cycle or recent day. The strays of days 1 to 600 are also counted in the built program.
 - That a deal finishes. The slowest of 6,000 hard ones took about two seconds.
+- That the search for a sore day finishes. The slowest of 600 hard ones took under a second.
+- That a game without `--sore` prints nothing about it.
 - The exit codes, and that the game doesn't crash.
 
 A referee who reads only the printed lines, and tries every load, judges random games on all three
-levels, ended by a call, a drop or a quit. It checks each reply to a question, each row of the
-revealed stack, and that each finding in the reasoning follows from the clues quoted up to there.
+levels, sore or not, ended by a call, a drop or a quit. It checks each reply to a question, each row
+of the revealed stack, and that each finding in the reasoning follows from the clues quoted up to
+there.
 A slow model of the pencil, which also reads only the printed lines, checks the replies to random
 `pencil`, `rub`, `check` and `suppose` lines on all three levels.
