@@ -41,3 +41,44 @@ changed, and let the rest stand, as NOTES.md says. The days named here now have 
    games, as on easy day 407 after Pokua, Vida, Serwaa and Kojo. She could add "but never two".
 6. **A hint gives a little away.** On easy day 1, only loads with 4 of the 12 answers would bring
    the first hint that's given. Using that takes a computer, and it can only help the player.
+
+## Review of the pencil and the sore neck, 2027-01-06
+**Tried.** A separate solver, which read only the printed lines, played days 1 to 2,000 on each
+level, most of them sore, with random questions and pencil lines. It agreed with every clue,
+warning, hint, grid, `check`, `suppose`, verdict and step of the reasoning, and with each refusal of
+`--sore`. 600 random games with `--sore 6` replayed exactly from their last line (the slowest took
+0.9 s), and without the option those days printed just what they did before it existed. Also tried:
+twenty odd options, thirty odd commands, a pencil line of 14 MB, Ctrl-D, closed input, full output,
+and piping the game into itself. No panic turned up.
+
+### Bugs
+There's one, which is minor, and isn't fixed yet.
+1. **A pencil line with stray punctuation crosses out the wrong plates, and isn't refused.**
+   `--day 12`, then `ask vida` and `pencil 5 !forked`. NOTES.md says that a bad line is refused
+   whole and that nothing is crossed out unasked, so this should be refused, or else read as
+   `not forked`, which gives `5  . F H M  . B .`. The game does the opposite, `5  C . . .  A . G`,
+   and so crosses out the real yam. Likewise `pencil 1..3 not H` marks rows 1 and 3 but not 2,
+   though `pencil 1-3 not H` is refused. The reply shows the grid, and `rub` can mend it.
+
+### For the owner to decide
+1. **A day can refuse a `--sore` that the ticket allows.** This is the first question in NOTES.md,
+   and its figures hold. It can happen with as little as 3 kg: `--level easy --day 309 --sore 3`.
+2. **That refusal hints at the ordinary day's stray.** NOTES.md's second question gives the lean of
+   the days that take `--sore 6`. The refused ones lean more: number 4 holds the stray on 42% of
+   those 214 easy days, against 25% by chance. It only helps a player who knows this, and who then
+   tries fewer kilos, as the message advises.
+3. **A sore day's proof often hangs on the blind first question.** With `--sore 6`, about half of
+   all first questions lose it on easy and usual days, and a third on hard ones, with no warning. On
+   `--level easy --day 53 --sore 6`, only Serwaa keeps it. The ticket allows this, but a dare
+   between friends may come down to luck.
+4. **A curly apostrophe isn't read.** On `--day 12`, the right call `name 3 Akosua’s` gets "That's
+   no plate in your notebook". It costs nothing, and the game itself only prints straight ones.
+
+### What's called proved
+Each of these slips was made in a scratch copy, and all 108 claims still proved. The committed
+program has none of them. README.md now says where those proofs stop.
+- `Game.new` sets the limit to 16 kg, whatever was dealt. The tests catch it.
+- `Game.ask` raises the limit by 1 kg with each yam, up to 16. The tests catch it.
+- `Game.insist` picks a heavy yam and drops the load, though none was refused. The tests catch it.
+- Without `--day`, the game always starts from day 1 or 2, which favors their strays. `stet test`
+  passes too, and no script looks at which days are chosen.
