@@ -58,59 +58,63 @@ All four are free. You can't call what you've crossed out until you rub it out, 
 where you crossed out a yam that was really there.
 
 ## What's proved, checked and tested
-The proofs are about moves and clues as data, and not about the English that stands for them.
+The proofs are about moves and clues as data, and not about the English that stands for them. They
+cover the deal and each move separately. That a game keeps the load and the limit that it was dealt,
+from start to finish, is only tested.
 
-**Proved,** for every level and day:
-- You set out with one yam from each trader on the waybill, and one from a suspect. Exactly one yam
-  in the stack is off the waybill, however many you're handed.
-- The stray's number, which of the three suspects owns it, and the number that Yaw looks at all come
-  from one draw, which depends on just the level and the day. The search for a fair market can't
-  change them. That the draw is even is only tested.
+**Proved of the deal,** for every level and day:
+- You set out with one yam from each trader on the waybill, and one from a suspect.
+- One draw, which depends on just the level and the day, decides the stray's number, which of the
+  three suspects owns it, and the number that Yaw looks at.
+- A sore day is dealt as the ordinary day, with just that many kilos off your limit. It's refused
+  exactly when every way to prove the stray would overload you.
+- Without `--day`, a sore neck of 1 to 6 kg is never refused. If the game has to pass over the day
+  that it first picked, it takes another with the same draw.
+
+**Proved of play:**
+- Exactly one yam in the stack is off the waybill, however many you're handed.
 - Each clue is true of the stack as it stood when it was given, and answers that stall's question.
 - A clue fits just those stacks of which that stallholder would have said it, so there's nothing to
   learn from what they left unsaid.
 - A question adds exactly one yam if it's new and you can afford it, and otherwise adds none. You
   never carry more than your limit.
-- A sore day is the ordinary day with just that many kilos off your limit. No game starts unless
-  some choice of questions proves its stray within that limit: the dealer checks each sore day, and
-  turns it down exactly when every proof would overload you.
-- Without `--day`, a sore neck of 1 to 6 kg is never refused. The search for a day that takes it
-  keeps the draw of the day that it starts from, so it favors no number or suspect.
-- The load only falls under a yam that was first refused as too heavy.
+- The load only falls under a yam that's too heavy, and asking for such a yam is refused. That the
+  refusal always comes before the fall is only tested.
 - A call that you've crossed out changes nothing. Any other wins exactly when it gives the stray's
-  place and owner. It counts as proved exactly when no load that fits the notebook and the words of
-  your clues has another answer.
+  number and owner. It counts as proved exactly when no load that fits the notebook and your clues
+  has another answer.
 - A hint is right about whether you've heard enough, and whether a proof is still in reach. If it
   names a stallholder, you can ask them and still afford a proof.
-- Once a puzzle is dealt, only the clues and the hints tell you anything about the load before the
-  ending. The market that's dealt can still hint a little, since it has to allow a proof.
-- So `pencil`, `rub`, `check` and `suppose` reply alike for any loads that bring the same clues.
+- Between the deal and the ending, only the clues and the hints tell you anything about the load.
+  The deal itself can hint a little, by its stalls and by whether it takes your `--sore`.
+- Each step of the ending's reasoning keeps just the loads that fit the clues quoted so far, and
+  what it says about the yam at a number is true of all of those. A wrong call is traced to the clue
+  that ruled it out, if one did.
+
+**Proved of the pencil:**
+- `pencil`, `rub`, `check` and `suppose` reply alike for any loads that bring the same clues.
 - `check` passes a grid exactly when every crossing is sound, and so never one that crosses out the
   real load.
 - Crossing out and rubbing out change just the plates and numbers that they're given, and nothing
-  else in the game. Crossing out is refused, whole, exactly when it would leave a row empty. Working
-  out which plates and numbers a line means is only tested.
+  else in the game. Crossing out is refused, whole, exactly when it would leave a row empty.
 - `suppose` passes a load exactly when it fits every clue, with the yams that were on top at the
   time. Otherwise it finds the earliest clue that the load breaks.
-- Each step of the ending's reasoning keeps just the loads that fit the clues quoted so far, and
-  what it says about a place is true of all of those. A wrong call is traced to the clue that ruled
-  it out, if one did.
 
 **Checked on every deal.** It's proved that a puzzle is only dealt if it passes these checks:
-- Whoever you ask first, some choice of further questions proves the answer within your limit,
-  unless your neck is sore. Finding that choice can take luck or a hint.
+- Some choice of questions proves the stray within your limit, even with a sore neck. Finding that
+  choice can take luck or a hint.
+- Unless your neck is sore, a proof is still in reach whoever you ask first.
 - No proof takes fewer than three questions, or two on the easy level.
 - You can't afford to ask everyone.
 
 **Only tested:**
 - That a clue's English, and a stall's question, mean what the proofs take them to mean. They're
   compared with a separate model.
-- Reading commands and acting on the right one, and that refusing a mistyped line gives nothing
-  away.
+- Working out which command, plates and numbers a line means, and acting on those. Also that
+  refusing a mistyped line gives nothing away.
 - All that's printed: the screens, the warnings, the words of a hint or an ending, and the revealed
   stack.
-- That the rows named by `check`, by a refused crossing and by the ending are the right ones. Each
-  search for them is proved, but not what it's given or what's printed from it.
+- That the rows named by `check`, by a refused crossing and by the ending are the right ones.
 - That the ending's reasoning picks the right questions to explain, and gets all the way to the
   stray.
 - That the draw favors no number or suspect, over 100,000 days on each level, and follows no short
@@ -126,3 +130,5 @@ of the revealed stack, and that each finding in the reasoning follows from the c
 there.
 A slow model of the pencil, which also reads only the printed lines, checks the replies to random
 `pencil`, `rub`, `check` and `suppose` lines on all three levels.
+
+**Neither proved nor tested:** that without `--day`, the game picks evenly among the days.
