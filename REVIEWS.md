@@ -82,3 +82,44 @@ program has none of them. README.md now says where those proofs stop.
 - `Game.insist` picks a heavy yam and drops the load, though none was refused. The tests catch it.
 - Without `--day`, the game always starts from day 1 or 2, which favors their strays. `stet test`
   passes too, and no script looks at which days are chosen.
+
+## Review of the opening screen and the ending's advice, 2027-01-07
+**Tried.** Days 1 to 30,000 were dealt on easy and usual, and 1 to 15,000 on hard (the slowest took
+1.9 s), and their opening screens were compared with their strays. No market came twice, and a day's
+stray said nothing of the next day's, or of another level's. In 20,000 easy games without `--day`,
+half of them sore, the chosen days and their strays were evenly spread. In 2,970 random games, half
+on days drawn from all the 64-bit numbers, a separate solver agreed with what the ending says of the
+answers left, a wrong call and the pencil. Each of the 2,544 routes that an ending advised was then
+played, and was PROVED with the same reasoning. Also tried: a terminal that's suspended, resized or
+hung up in mid-game, input that comes a byte at a time or isn't text, and `insist` after other
+lines. No panic turned up.
+
+### Bugs, worst first
+Neither is fixed yet.
+1. **The opening screen gives away much of who owns the stray.** NOTES.md's rule 8 has every suspect
+   as likely to own it. Its one exception is that the stalls' questions "may hint slightly", at 36%
+   or 40%, and the owner allowed the hint on those figures. But over the days above, a player who
+   has asked nobody picks the owner this often, where chance is 33% and ties are split evenly:
+
+   | Pick the suspect | Easy | Usual | Hard |
+   |-|-|-|-|
+   | whose plate differs from the other two suspects' in the most marks | 49% | 40% | 38% |
+   | whom the marks in the stalls' questions most often tell from both the others | 59% | 46% | 42% |
+   | favored by a score of the whole screen, fitted on 2/3 of the days and tried on the rest | 69% | 60% | 56% |
+
+   The first two can be done by eye, and held within 2 points on days 50,001 to 52,000. The first
+   uses no stall at all. For example, on `--level easy --day 4`, A shares no mark with B or F, and
+   is the stray. Such a suspect owns it on 69% of the 2,094 easy days that have one. The number
+   leaks too, which NOTES.md doesn't allow for: a like score picks it on 39% of easy days, 27% of
+   usual and 25% of hard, against 25%, 20% and 17%. This only helps a guess, and no clue or verdict
+   is wrong.
+2. **The last review's bug with punctuation is still there, and also reaches the one call.** On
+   `--day 12`, `name 3 !A` is taken as `name 3 A` and ends the game. As a mistyped line, it should
+   cost nothing. This is minor.
+
+### For the owner to decide
+1. **The help prints the answer to the day that README.md suggests.** Run README.md's
+   `--day 12 --sore 3`, and type `help`. Its example, `suppose H M A C F`, is that day's hidden
+   load, in order. Those letters are all in that day's notebook, so a newcomer may well type it, and
+   whatever they ask, it "fits all you've heard". README.md has the same example. It comes from the
+   pencil's ticket, and nothing says that it's the answer.
