@@ -6,7 +6,7 @@ import ./play { respond }
 
 const day_12 = dealer.deal(:usual, 12)
 
-const whole_grid = """
+pub const whole_grid = """
   5  C F H M  A B G
   4  C F H M  A B G
   3  C F H M  A B G
@@ -14,18 +14,18 @@ const whole_grid = """
   1  C F H M  A B G
   """
 
-fn after(lines: [Str]) -> Game {
+pub fn after(lines: [Str]) -> Game {
   var game = Game(day_12)
   for line in lines { _ = respond(edit game, line) }
   game
 }
 
-fn reply(take game: Game, line: Str) -> Text { respond(edit game, line) }
+pub fn reply(take game: Game, line: Str) -> Text { respond(edit game, line) }
 
-fn row(game: Game, place: Int) -> Text { reply(game, "pencil").lines()[5 - place] }
+pub fn row(game: Game, place: Int) -> Text { reply(game, "pencil").lines()[5 - place] }
 
 // Returns the refusal, once it's seen to have changed nothing.
-fn refusal(before: Game, line: Str) -> Text {
+pub fn refusal(before: Game, line: Str) -> Text {
   var game = before
   told = respond(edit game, line)
   expect game == before
@@ -147,7 +147,7 @@ test "check takes nothing after it" {
   expect refusal(after([]), "check 3").starts_with("A check covers the whole grid.")
 }
 
-const fits = "That fits all you've heard."
+pub const fits = "That fits all you've heard."
 
 test "suppose passes any load that fits, and quotes just the earliest clue that one breaks" {
   game = after(["vida", "tetteh"])

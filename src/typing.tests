@@ -1,0 +1,51 @@
+// How a line's punctuation is read. Each game is day 12 of the usual level, as in pencil_games.
+import ./pencil_games { after, reply, row, whole_grid }
+import ./play { respond }
+import ./referee { unwrapped }
+
+const early_stop = `A ".", "!" or "?" can only come at the end of a line.`
+
+test "a pencil line with a stop ahead of a word is refused, before any other mistake" {
+  var game = after([])
+  line = each(
+    "pencil 5 !forked",
+    "pencil 1..3 not H",
+    "pencil 1,2,...,5 not H",
+    "pencil 3 ! H",
+    "pencil 9 !forked",
+    "rub 1..3",
+    "suppose H M !A C F",
+  )
+
+  expect respond(edit game, line) == early_stop
+  expect reply(game, "pencil") == whole_grid
+}
+
+test "a stop ahead of a word spends no call and no question" {
+  var game = after([])
+  expect respond(edit game, each("name 3 !A", "name .3 A", "ask !esi", "!quit")) == early_stop
+  look = reply(game, "look")
+  expect look.count("(  ?  )") == 5 and look.contains("You can carry 14 kg more.")
+  expect unwrapped(reply(game, "name 3, A?!")).contains("RIGHT, BUT NOT PROVED.")
+}
+
+test "a stop ahead of insist doesn't drop the load, and leaves the offer standing" {
+  var game = after(["ask vida", "ask yaw", "ask tetteh", "ask pokua"])
+  expect respond(edit game, "ask esi").starts_with("WARNING")
+  expect respond(edit game, "!insist") == early_stop
+  expect reply(game, "insist!").contains("DROPPED.")
+}
+
+test "commas separate words, and a stop with no word after it is ignored" {
+  var game = after([])
+  expect respond(edit game, "pencil 1, 3 not H, M.") == """
+    5  C F H M  A B G
+    4  C F H M  A B G
+    3  C F . .  A B G
+    2  C F H M  A B G
+    1  C F . .  A B G
+    """
+  _ = respond(edit game, "pencil 5 not forked !")
+  expect row(game, 5) == "5  . F H M  . B ."
+  expect reply(game, each("?", "...")) == reply(game, "look")
+}
