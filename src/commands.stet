@@ -44,6 +44,14 @@ pub table Mistake | message: Str {
 const separators = ascii_set(" \t,.!?")
 const brackets = ascii_set("[]")
 
+// Some word comes after a ".", "!" or "?", so the line might mean something else without that mark.
+pub spec fn has_stop_before_word(line: Str) -> Bool {
+  any later in 0..line.size {
+    line[later] is not ' ' | '\t' | ',' | '.' | '!' | '?'
+      and any earlier in 0..later { line[earlier] is '.' | '!' | '?' }
+  }
+}
+
 pub fn parse(line: Str, notebook: Notebook) -> Command {
   lowered = line.lower_ascii()
   words = lowered.split_in(separators).filter(word => not word.is_empty())

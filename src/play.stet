@@ -17,6 +17,10 @@ pub fn begin(game: Game, sore: Soreness? = none) -> Text {
 pub fn respond(edit game: Game, line: Str) -> Text {
   require game.ending is none
 
+  // The game never acts on a line that has a stop ahead of a word, or on any other slip.
+  claim if commands.has_stop_before_word(line) { identical(game, old game) }
+  claim if commands.parse(line, (old game).notebook()) fails _ { identical(game, old game) }
+
   command = commands.parse(line, game.notebook()) catch mistake {
     return layout.paragraph(mistake.message)
   }

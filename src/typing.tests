@@ -1,5 +1,5 @@
 // How a line's punctuation is read. Each game is day 12 of the usual level, as in pencil_games.
-import ./pencil_games { after, reply, row, whole_grid }
+import ./pencil_games { after, refusal, reply, row, whole_grid }
 import ./play { respond }
 import ./referee { unwrapped }
 
@@ -48,4 +48,24 @@ test "commas separate words, and a stop with no word after it is ignored" {
   _ = respond(edit game, "pencil 5 not forked !")
   expect row(game, 5) == "5  . F H M  . B ."
   expect reply(game, each("?", "...")) == reply(game, "look")
+}
+
+// There's a line for each command, and then some slips.
+const lines: List<Str> = [
+  "ask auntie esi", "kojo", "name 3 [A]", "insist", "look", "notebook", "hint", "help", "quit",
+  "pencil", "pencil 1, 3 not H", "rub all red", "check", "suppose H-M-A C F",
+  "dance", "ask nobody", "name 9 A", "pencil 3", "check 3",
+]
+
+test "in any command, a stop is ignored after the last word, and refused anywhere else" {
+  before = after(["vida", "yaw", "tetteh", "pokua", "esi", "pencil 2 not G"])
+  line = each(lines)
+  stop = each(".", "!", "?", " ?! ", "\t.,")
+  for at in 0..line.size {
+    expect refusal(before, "{line[..at]}{stop}{line[at..]}") == early_stop
+  }
+
+  var plain = copy before, stopped = copy before
+  expect respond(edit stopped, "{line}{stop}") == respond(edit plain, line)
+  expect stopped == plain
 }
