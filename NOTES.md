@@ -31,6 +31,8 @@
     so far has that plate at that number.
 11. I never carry more than my sore neck can, and I'm warned before I would.
 12. Without `--sore`, nothing that a game prints is affected by that option.
+13. The game never acts on a line after dropping a `.`, `!` or `?` from ahead of one of its words. A
+    refused line changes nothing.
 
 ## Other rules that a player would notice
 - A yam that you're handed comes from a trader on the waybill, and you see its plate and weight.
@@ -41,6 +43,9 @@
   the stray. The suspect whose marks they name most often owns it on 36% of easy days and 40% of
   usual ones, against 33% by chance.
 - Each stallholder helps once. Asking again, or a mistyped line, costs nothing.
+- A stop ahead of a word is refused before any other mistake in the line. Like any slip, it leaves
+  an offer to `insist` standing.
+- A line with no word, such as `?` or `...`, does a `look`.
 - You get one call, and it gives both the stray's number and its owner.
 - A call can give the plate as `A`, `[A]`, `Akosua` or `Akosua's`, before or after the number.
 - A call that can't be right (a waybill plate, or the number of a yam that you were handed) is

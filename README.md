@@ -24,6 +24,9 @@ The levels `easy`, `usual` and `hard` start you with four, five and six yams.
 You're shown what each stallholder looks for, and what their yam weighs, before you ask. They see
 the yams that you've already been handed, so the order matters.
 
+Spaces, tabs and commas separate words. A `.`, `!` or `?` is ignored if no word follows it.
+Otherwise the line is refused, which costs nothing.
+
 ### A sore neck
 `--sore N` takes 1 to 6 kg off what you can carry, on any level. The day keeps its load, its plates
 and its stalls, while the warnings, the hints and the ending's advice go by the lower limit. The
@@ -83,6 +86,8 @@ from start to finish, is only tested.
 - A call that you've crossed out changes nothing. Any other wins exactly when it gives the stray's
   number and owner. It counts as proved exactly when no load that fits the notebook and your clues
   has another answer.
+- A line is refused for its punctuation exactly when a word follows a `.`, `!` or `?`. That line
+  changes nothing, and nor does any other that can't be read as a command.
 - A hint is right about whether you've heard enough, and whether a proof is still in reach. If it
   names a stallholder, you can ask them and still afford a proof.
 - Between the deal and the ending, only the clues and the hints tell you anything about the load.

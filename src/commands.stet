@@ -21,6 +21,7 @@ pub type Command =
   | suppose(Load)
 
 pub table Mistake | message: Str {
+  early_stop      | `A ".", "!" or "?" can only come at the end of a line.`
   unknown_command | "The market is loud, and that got lost. Type help for what you can do."
   unknown_keeper  | "Ask whom? Give one stallholder's name, as in: ask esi"
   incomplete_call | "The mate needs the stray's number and its plate's letter: name NUMBER LETTER"
@@ -41,7 +42,9 @@ pub table Mistake | message: Str {
   missing_plate   | "That leaves out a plate from your waybill. A load has each of them once."
 }
 
-const separators = ascii_set(" \t,.!?")
+const separators = ascii_set(" \t,")
+const stops = ascii_set(".!?")
+const separators_and_stops = ascii_set(" \t,.!?")
 const brackets = ascii_set("[]")
 
 // Some word comes after a ".", "!" or "?", so the line might mean something else without that mark.
@@ -53,8 +56,18 @@ pub spec fn has_stop_before_word(line: Str) -> Bool {
 }
 
 pub fn parse(line: Str, notebook: Notebook) -> Command {
-  lowered = line.lower_ascii()
-  words = lowered.split_in(separators).filter(word => not word.is_empty())
+  // This refusal comes ahead of any other, and no other line gets it.
+  claim (fails Mistake.early_stop) == has_stop_before_word(line)
+
+  trimmed = line.trim_end_chars(separators_and_stops)
+  if trimmed.bytes.find_in(stops) is not none { fail Mistake.early_stop }
+  lowered = trimmed.lower_ascii()
+  parse_words(lowered.split_in(separators).filter(word => not word.is_empty()), notebook)
+}
+
+fn parse_words(words: [Str], notebook: Notebook) -> Command {
+  claim never (fails Mistake.early_stop)
+
   match words {
     [] | ["look" | "l"] => :look
     ["notebook" | "n"] => :notebook

@@ -45,6 +45,12 @@ grep -qF 'one field mark' out
 grep -q '^Your pencil went wrong at ' out
 test -z "$(awk 'length > 78' out)"
 
+# Lines of about 8 MB that are nearly all stops. Only the last has no word after them.
+printf '%s\n' "$(many '.!?') quit" "quit $(many '.!?') y" "hint $(many '.!?')" \
+  | "$PROGRAM" --level hard --day 1 > out
+test "$(grep -c 'can only come at the end of a line' out)" = 2
+grep -qF 'Your instinct says' out
+
 # The sorest neck, with everyone asked. A day that the game chooses is never refused, though about
 # one named day in eight is.
 for level in easy usual hard; do
