@@ -22,8 +22,8 @@
 6. The stack stays hidden until the end, and every ending shows it, with reasoning that's sound.
 7. A clue says all that its answer gives away: its words fit just those stacks of which that
    stallholder would have said it.
-8. Every number is as likely to hold the stray as any other, and every suspect as likely to own it,
-   in no order that I could learn from the day's number.
+8. Over the days, every number is as likely to hold the stray as any other, and every suspect as
+   likely to own it, in no order that I could learn from the day's number.
 9. `pencil`, `rub`, `check` and `suppose` tell me nothing beyond my notebook and clues. Their
    replies would be the same for any load that fits those.
 10. `check` says "All sound" just when every crossing is sound, so it never passes a grid that
@@ -39,9 +39,9 @@
 - Serwaa's "A muddy one lies just above a forked one, never two" also says that no muddy one,
   anywhere in the stack, lies just above two forked ones.
 - The number that Yaw looks at is no likelier than any other to hold the stray.
-- The stalls' questions may hint slightly at the owner, since a market is only dealt if it can prove
-  the stray. The suspect whose marks they name most often owns it on 36% of easy days and 40% of
-  usual ones, against 33% by chance.
+- A day's plates and stalls lean toward its owner and its number, and README.md gives the figures.
+  A market has to prove its own stray, and one that would serve all three suspects is too rare to
+  deal quickly. The lean helps a guess, and never counts as proof.
 - Each stallholder helps once. Asking again, or a mistyped line, costs nothing.
 - A stop ahead of a word is refused before any other mistake in the line. Like any slip, it leaves
   an offer to `insist` standing.

@@ -27,6 +27,24 @@ the yams that you've already been handed, so the order matters.
 Spaces, tabs and commas separate words. A `.`, `!` or `?` is ignored if no word follows it.
 Otherwise the line is refused, which costs nothing.
 
+### What the opening screen gives away
+Over the days, the stray's number and owner are drawn evenly. But a market is only dealt if it can
+prove its own stray, so a day's plates and stalls lean toward its owner and its number. That helps a
+guess, and never counts as proof. Before any question, these pick right on this share of days:
+
+| Picking | Easy | Usual | Hard |
+|-|-|-|-|
+| The owner, by eye | 59% | 45% | 43% |
+| The owner, by a fitted score | 69% | 60% | 56% |
+| The owner, by chance | 33% | 33% | 33% |
+| The number, by a fitted score | 39% | 27% | 25% |
+| The number, by chance | 25% | 20% | 17% |
+
+By eye, you pick the suspect whom the marks in the stalls' questions most often tell from both the
+others. That row is for days 1 to 3,000, with ties split evenly. The scores are of the whole screen,
+and were tried on days that they weren't fitted on, in the review of the opening screen in
+REVIEWS.md. A better score might pick right more often.
+
 ### A sore neck
 `--sore N` takes 1 to 6 kg off what you can carry, on any level. The day keeps its load, its plates
 and its stalls, while the warnings, the hints and the ending's advice go by the lower limit. The
@@ -91,7 +109,8 @@ from start to finish, is only tested.
 - A hint is right about whether you've heard enough, and whether a proof is still in reach. If it
   names a stallholder, you can ask them and still afford a proof.
 - Between the deal and the ending, only the clues and the hints tell you anything about the load.
-  The deal itself can hint a little, by its stalls and by whether it takes your `--sore`.
+  That leaves out the deal itself, which hints at the stray by its plates and stalls, as measured
+  above, and by whether it takes your `--sore`.
 - Each step of the ending's reasoning keeps just the loads that fit the clues quoted so far, and
   what it says about the yam at a number is true of all of those. A wrong call is traced to the clue
   that ruled it out, if one did.
@@ -124,6 +143,8 @@ from start to finish, is only tested.
   stray.
 - That the draw favors no number or suspect, over 100,000 days on each level, and follows no short
   cycle or recent day. The strays of days 1 to 600 are also counted in the built program.
+- The figures for picking the owner by eye, which slow/opening_hint.sh measures when it's run by
+  hand. The fitted scores were measured just once.
 - That a deal finishes. The slowest of 6,000 hard ones took about two seconds.
 - That the search for a sore day finishes. The slowest of 600 hard ones took under a second.
 - That a game without `--sore` prints nothing about it.
