@@ -25,3 +25,7 @@ test "the README gives the size of the opening screen's hint, and the notes poin
 
   expect prose(notes).contains("README.md gives the figures")
 }
+
+test "the README doesn't print the load of day 12" {
+  expect not prose(readme).contains("H M A C F")
+}

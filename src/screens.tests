@@ -58,3 +58,9 @@ test "the prompt offers the pencil, and the help explains it" {
   command = each("pencil", "rub", "check", "suppose")
   expect help.lines().any(line => line.starts_with("{command} "))
 }
+
+test "the help shows suppose without a load" {
+  expect help.lines()
+    .has("suppose LETTERS     Try a starting load, from the bottom up, on the clues.")
+  expect not help.contains("H M A C F")
+}
