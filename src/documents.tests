@@ -1,4 +1,9 @@
-// What README.md and NOTES.md tell a player.
+// What README.md, NOTES.md and the help tell a player.
+import ./commands { Command }
+import ./dealer { Level }
+import ./puzzles { Puzzle }
+import ./screens
+
 const readme: [u8] = embed "../README.md"
 const notes: [u8] = embed "../NOTES.md"
 
@@ -28,4 +33,40 @@ test "the README gives the size of the opening screen's hint, and the notes poin
 
 test "the README doesn't print the load of day 12" {
   expect not prose(readme).contains("H M A C F")
+}
+
+fn option(line: Str, name: Str) -> Str? { line.cut_text("{name} ").1?.cut_in(ascii_set(" `")).0 }
+
+// The puzzle of each day that the README names.
+fn suggested_puzzles() -> List<Puzzle> {
+  readme.utf8_lossy().lines().filter_map(line => {
+    day = try option(line, "--day")?.to_int()
+    level = Level.from_name(option(line, "--level") else "usual") else panic("no level in {line}")
+    dealer.deal(level, day)
+  })
+}
+
+// What the README has in backticks, and the first column of the help.
+fn examples() -> List<Text> {
+  readme.utf8_lossy().split('`').map(part => "{part}")
+    + screens.help.lines().map(line => "{line.cut_text("  ").0}")
+}
+
+test "no example gives away the load or the stray of a day that the README suggests" {
+  puzzle = each(suggested_puzzles())
+  load = puzzle.load.map(yam => yam.letter()).join(each(" ", "-", ", "))
+  expect not prose(readme).contains(load) and not prose(screens.help).contains(load)
+
+  // Half of the answer is too much, so an example has neither the stray's number nor its owner.
+  stray = puzzle.stray()
+  for example in examples() {
+    command: Command? = commands.parse(example, puzzle.notebook) catch _ { none }
+    named = match command {
+      some(:call(answer)) => answer
+      some(:suppose(supposed)) => puzzle.notebook.find_stray(supposed)
+      else => none
+    }
+
+    expect named?.place != stray.place and named?.yam != stray.yam
+  }
 }
