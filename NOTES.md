@@ -65,6 +65,8 @@
 - A proof exists for the real load, though finding it may take luck or a hint.
 - No proof takes fewer than three questions, or two on the easy level.
 - You can never afford to ask everyone.
+- No example in the help or README.md gives away the load or the stray of a day that README.md
+  suggests.
 - Hints are free. A hint may choose its advice from the real stack, but names no yam or place.
 - `pencil`, `rub`, `check` and `suppose` add no yam, and leave an offer to `insist` standing. So
   does a refused call.

@@ -16,7 +16,7 @@ The levels `easy`, `usual` and `hard` start you with four, five and six yams.
 | Type | To |
 |-|-|
 | `ask esi` | hear what Esi sees, and take her yam |
-| `name 1 A` | call the stray: number 1 from the bottom, plate A. You get one call |
+| `name 1 L` | call the stray: number 1 from the bottom, plate L. You get one call |
 | `look`, `notebook` | see the stack and the clues again, or the plates |
 | `hint` | learn whom to ask next, or that you've heard enough |
 | `help`, `quit` | read the rules, or give up and see the answer |
@@ -58,7 +58,7 @@ another day. That happens on about one day in eight with `--sore 6`, and seldom 
 ### The pencil
 Your notebook has a grid, with a row for each number that you set out with. A row has the waybill's
 letters and then the suspects', with a dot for each one that you've crossed out:
-`4  C . . .  A . G`. While anything is crossed out, the grid comes with `look` and with each clue.
+`4  B . . .  J . L`. While anything is crossed out, the grid comes with `look` and with each clue.
 
 | Type | To |
 |-|-|
@@ -67,7 +67,7 @@ letters and then the suspects', with a dot for each one that you've crossed out:
 | `pencil 3 H M` | cross out all the others there. This restores nothing |
 | `rub 3`, `rub 3 H` | restore that whole row, or just that plate |
 | `check` | learn which rows have a crossing that isn't sound, or else which could take another |
-| `suppose H M A C F` | try a starting load, from the bottom up, and hear the first clue it breaks |
+| `suppose LETTERS` | try a starting load, from the bottom up, and hear the first clue it breaks |
 
 `pencil` and `rub` take several numbers, or `all`. In place of plates they take one field mark, as
 in `pencil 4 5 not forked`, which stands for every plate that shows it. A line that would leave a
@@ -148,6 +148,8 @@ from start to finish, is only tested.
 - That a deal finishes. The slowest of 6,000 hard ones took about two seconds.
 - That the search for a sore day finishes. The slowest of 600 hard ones took under a second.
 - That a game without `--sore` prints nothing about it.
+- That no example here or in the help spells the load of a day that's suggested above, or calls or
+  supposes its stray.
 - The exit codes, and that the game doesn't crash.
 
 A referee who reads only the printed lines, and tries every load, judges random games on all three

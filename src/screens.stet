@@ -29,7 +29,7 @@ pub const help = """
   rub 3 H             Restore just that plate.
   check               Learn which rows cross out more than the clues prove so
                       far, or else which could cross out more.
-  suppose H M A C F   Try a starting load, from the bottom up, on the clues.
+  suppose LETTERS     Try a starting load, from the bottom up, on the clues.
                       It has each waybill plate once, and one suspect.
 
   Those four commands are free. With pencil and rub you can give several
