@@ -1,5 +1,5 @@
 // How a line's punctuation is read. Each game is day 12 of the usual level, as in pencil_games.
-import ./pencil_games { after, refusal, reply, row, whole_grid }
+import ./pencil_games { after, fits, refusal, reply, row, whole_grid }
 import ./play { respond }
 import ./referee { unwrapped }
 
@@ -68,4 +68,14 @@ test "in any command, a stop is ignored after the last word, and refused anywher
   var plain = copy before, stopped = copy before
   expect respond(edit stopped, "{line}{stop}") == respond(edit plain, line)
   expect stopped == plain
+}
+
+test "a curly apostrophe is read in a plate" {
+  var game = after(["pencil 3 not Hawa’s"])
+  expect row(game, 3) == "3  C F . M  A B G"
+  expect respond(edit game, "rub 3 Hawa’s") == whole_grid
+  expect respond(edit game, "suppose H M Akosua’s C F") == fits
+  expect refusal(game, "name 3 Hawa’s")
+    == "That trader is on your waybill. The stray belongs to one of the suspects."
+  expect unwrapped(reply(game, "name 3 Akosua’s")).contains("RIGHT, BUT NOT PROVED.")
 }
