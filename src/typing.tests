@@ -2,6 +2,7 @@
 import ./pencil_games { after, fits, refusal, reply, row, whole_grid }
 import ./play { respond }
 import ./referee { unwrapped }
+import ./yams { Yam }
 
 const early_stop = `A ".", "!" or "?" can only come at the end of a line.`
 
@@ -78,4 +79,22 @@ test "a curly apostrophe is read in a plate" {
   expect refusal(game, "name 3 Hawa’s")
     == "That trader is on your waybill. The stray belongs to one of the suspects."
   expect unwrapped(reply(game, "name 3 Akosua’s")).contains("RIGHT, BUT NOT PROVED.")
+}
+
+test "in any command, a curly apostrophe does just what a straight one does" {
+  var straight = after(["pencil 3 not F H A"]), curly = copy straight
+  owner = each(Yam.all).owner
+  plate = each("{owner}'s", "{owner.upper_ascii()}'S", "{owner}'", "{owner}'s's", "'{owner}'")
+  line = each(
+    "name 2 {plate}",
+    "name {plate} 2!",
+    "pencil 2 {plate}",
+    "pencil all not Mansa's, {plate}",
+    "rub 3 {plate}",
+    "suppose Hawa's-M-{plate}-C-F",
+    "ask {plate}",
+  )
+
+  expect respond(edit curly, line.replace("'", "’")) == respond(edit straight, line)
+  expect curly == straight
 }
