@@ -48,6 +48,7 @@
 - A line with no word, such as `?` or `...`, does a `look`.
 - You get one call, and it gives both the stray's number and its owner.
 - A call can give the plate as `A`, `[A]`, `Akosua` or `Akosua's`, before or after the number.
+- Wherever a plate is given, a curly apostrophe (U+2019) counts as a straight one.
 - A call that can't be right (a waybill plate, or the number of a yam that you were handed) is
   refused, and doesn't use up your one call.
 - A call that the grid has crossed out is refused in the same words whether it's right or wrong, and

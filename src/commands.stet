@@ -61,8 +61,8 @@ pub fn parse(line: Str, notebook: Notebook) -> Command {
 
   trimmed = line.trim_end_chars(separators_and_stops)
   if trimmed.bytes.find_in(stops) is not none { fail Mistake.early_stop }
-  lowered = trimmed.lower_ascii()
-  parse_words(lowered.split_in(separators).filter(word => not word.is_empty()), notebook)
+  plain = trimmed.lower_ascii().replace("’", "'")  // Some keyboards curl an apostrophe.
+  parse_words(plain.split_in(separators).filter(word => not word.is_empty()), notebook)
 }
 
 fn parse_words(words: [Str], notebook: Notebook) -> Command {
