@@ -33,6 +33,7 @@
 12. Without `--sore`, nothing that a game prints is affected by that option.
 13. The game never acts on a line after dropping a `.`, `!` or `?` from ahead of one of its words. A
     refused line changes nothing.
+14. Without `--day`, the game starts from any of days 1 to 99,999, each as likely as the rest.
 
 ## Other rules that a player would notice
 - A yam that you're handed comes from a trader on the waybill, and you see its plate and weight.
@@ -86,7 +87,8 @@
 - If the final grid crosses out yams that were really there, every ending gives their numbers, just
   below the stack.
 - With `--sore` and no `--day`, the game chooses a day that can be proved with all those kilos off,
-  and that choice favors no number or suspect.
+  and that choice favors no number or suspect. If the day that it starts from can't be, it goes on
+  to a later one, which may be past 99,999.
 - A sore neck has the same reports, from "no complaints" on, spread over the lower limit.
 - The lorry has no clock. It leaves when you call, drop the load or quit.
 - A deal takes no more than a few seconds, even on the hard level.

@@ -89,8 +89,10 @@ from start to finish, is only tested.
   three suspects owns it, and the number that Yaw looks at.
 - A sore day is dealt as the ordinary day, with just that many kilos off your limit. It's refused
   exactly when every way to prove the stray would overload you.
-- Without `--day`, a sore neck of 1 to 6 kg is never refused. If the game has to pass over the day
-  that it first picked, it takes another with the same draw.
+- Without `--day`, the game picks one of days 1 to 99,999, each as likely as the rest if the
+  system's random numbers are even.
+- Without `--day`, a sore neck of 1 to 6 kg is never refused. The game only passes over the day that
+  it first picked if that would have no proof, and then takes another with the same draw.
 
 **Proved of play:**
 - Exactly one yam in the stack is off the waybill, however many you're handed.
@@ -145,6 +147,8 @@ from start to finish, is only tested.
   cycle or recent day. The strays of days 1 to 600 are also counted in the built program.
 - The figures for picking the owner by eye, which slow/opening_hint.sh measures when it's run by
   hand. The fitted scores were measured just once.
+- That the day which was picked is the one that's played. In 200 new games of the built program, the
+  days have to be nearly all different, and spread over both halves of the range.
 - That a deal finishes. The slowest of 6,000 hard ones took about two seconds.
 - That the search for a sore day finishes. The slowest of 600 hard ones took under a second.
 - That a game without `--sore` prints nothing about it.
@@ -158,5 +162,3 @@ of the revealed stack, and that each finding in the reasoning follows from the c
 there.
 A slow model of the pencil, which also reads only the printed lines, checks the replies to random
 `pencil`, `rub`, `check` and `suppose` lines on all three levels.
-
-**Neither proved nor tested:** that without `--day`, the game picks evenly among the days.

@@ -111,6 +111,9 @@ pub fn find_sore_day(level: Level, first: Int, sore: Soreness) -> (Int, Puzzle) 
   claim deal_sore(level, result.0, sore) == result.1
   claim result.1.is_well_formed() and result.1.has_proof()
 
+  // It only passes over the first day if that can't take the sore neck.
+  claim if deal_sore(level, first, sore) is not none { result.0 == first }
+
   // The first day's lot still decides the stray, so the choice is as even as the lot is.
   spec drawn = draw_lot(level, first)
   claim draw_lot(level, result.0) == drawn

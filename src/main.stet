@@ -31,6 +31,18 @@ fn choose_puzzle(options: Options) -> (Int, Puzzle)? {
       and puzzle.allowance == ordinary.allowance - (options.sore else 0)
   }
 
+  // With no day, it starts from one even draw, which has a number for each of days 1 to 99,999.
+  claim if options.day is none and result is some((chosen, _)) {
+    Random.below.calls.size == 1
+      and any Random.below(count) returned drawn {
+        count == 99_999
+          and chosen == match options.sore {
+            none => drawn + 1
+            some(sore) => dealer.find_sore_day(options.level, drawn + 1, sore).0
+          }
+      }
+  }
+
   day = options.day else (1 + Random.below(random_days))
   sore = options.sore else return (day, dealer.deal(options.level, day))
   if options.day is none { return dealer.find_sore_day(options.level, day, sore) }
