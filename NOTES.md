@@ -1,15 +1,7 @@
 # Notes
 
 ## Open questions about the spec
-1. **What should `--sore` do on a day that it would leave with no proof?** The day has to keep its
-   stalls, and then the lower limit can break rule 3, as `--level easy --day 7 --sore 6` would. So
-   the game refuses that value for that day. Of days 1 to 1,200, `--sore 6` is refused on 11% of
-   easy ones, 17% of usual and 7% of hard, `--sore 5` on 2% to 5%, and a lower value on under 1%.
-   The game could instead take off fewer kilos, and say so.
-2. **May it hint at the stray that a named day takes a high `--sore`?** No day's stray changes, but
-   some strays take more kilos to prove. Number 4 holds the stray on 21% of the easy days that take
-   `--sore 6`, against 25% by chance. Taking off fewer kilos would tell a player just as much. A day
-   that the game chooses has no such lean.
+None.
 
 ## Rules that must always hold
 1. Everyone tells the truth about the stack as it stands when they look.
@@ -62,8 +54,8 @@
 - The right number with the wrong owner loses, but the stray is out, and the scene closes with
   "RIGHT YAM, WRONG OWNER." A wrong number leaves the load unsorted, whoever is named.
 - A right call that the clues didn't prove still wins, but the ending says that it was luck.
-- Whoever you ask first, a proof is still in reach, unless your neck is sore. Later choices can lose
-  it, and `hint` says so.
+- On a sore day, the first question may lose the proof. On any other, it's still in reach whoever
+  you ask first. Later choices can lose it, and `hint` says so.
 - A proof exists for the real load, though finding it may take luck or a hint.
 - No proof takes fewer than three questions, or two on the easy level.
 - You can never afford to ask everyone.
@@ -86,6 +78,10 @@
   It quotes just the earliest clue that the load breaks, and neither reads nor changes the grid.
 - If the final grid crosses out yams that were really there, every ending gives their numbers, just
   below the stack.
+- A named day that `--sore` would leave with no proof is refused, as `--level easy --day 7 --sore 6`
+  is, since a dare has to mean the kilos that it says.
+- Whether a named day takes a `--sore` may hint at its stray, since some strays take more kilos to
+  prove.
 - With `--sore` and no `--day`, the game chooses a day that can be proved with all those kilos off,
   and that choice favors no number or suspect. If the day that it starts from can't be, it goes on
   to a later one, which may be past 99,999.
