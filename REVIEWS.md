@@ -52,7 +52,7 @@ twenty odd options, thirty odd commands, a pencil line of 14 MB, Ctrl-D, closed 
 and piping the game into itself. No panic turned up.
 
 ### Bugs
-There's one, which is minor, and isn't fixed yet.
+There's one, which is minor, and is fixed.
 1. **A pencil line with stray punctuation crosses out the wrong plates, and isn't refused.**
    `--day 12`, then `ask vida` and `pencil 5 !forked`. NOTES.md says that a bad line is refused
    whole and that nothing is crossed out unasked, so this should be refused, or else read as
@@ -61,6 +61,7 @@ There's one, which is minor, and isn't fixed yet.
    though `pencil 1-3 not H` is refused. The reply shows the grid, and `rub` can mend it.
 
 ### For the owner to decide
+The owner has since had 4 changed, and let the rest stand, so NOTES.md now gives them as rules.
 1. **A day can refuse a `--sore` that the ticket allows.** This is the first question in NOTES.md,
    and its figures hold. It can happen with as little as 3 kg: `--level easy --day 309 --sore 3`.
 2. **That refusal hints at the ordinary day's stray.** NOTES.md's second question gives the lean of
@@ -81,7 +82,7 @@ program has none of them. README.md now says where those proofs stop.
 - `Game.ask` raises the limit by 1 kg with each yam, up to 16. The tests catch it.
 - `Game.insist` picks a heavy yam and drops the load, though none was refused. The tests catch it.
 - Without `--day`, the game always starts from day 1 or 2, which favors their strays. `stet test`
-  passes too, and no script looks at which days are chosen.
+  passes too, and no script looks at which days are chosen. A claim and two tests now catch it.
 
 ## Review of the opening screen and the ending's advice, 2027-01-07
 **Tried.** Days 1 to 30,000 were dealt on easy and usual, and 1 to 15,000 on hard (the slowest took
@@ -95,7 +96,7 @@ hung up in mid-game, input that comes a byte at a time or isn't text, and `insis
 lines. No panic turned up.
 
 ### Bugs, worst first
-Neither is fixed yet.
+The owner let the first stand, and README.md now gives its figures. The second is fixed.
 1. **The opening screen gives away much of who owns the stray.** NOTES.md's rule 8 has every suspect
    as likely to own it. Its one exception is that the stalls' questions "may hint slightly", at 36%
    or 40%, and the owner allowed the hint on those figures. But over the days above, a player who
@@ -118,6 +119,7 @@ Neither is fixed yet.
    cost nothing. This is minor.
 
 ### For the owner to decide
+The owner has since had this changed.
 1. **The help prints the answer to the day that README.md suggests.** Run README.md's
    `--day 12 --sore 3`, and type `help`. Its example, `suppose H M A C F`, is that day's hidden
    load, in order. Those letters are all in that day's notebook, so a newcomer may well type it, and
