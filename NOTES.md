@@ -36,8 +36,8 @@ None.
   A market has to prove its own stray, and one that would serve all three suspects is too rare to
   deal quickly. The lean helps a guess, and never counts as proof.
 - Each stallholder helps once. Asking again, or a mistyped line, costs nothing.
-- A stop ahead of a word is refused before any other mistake in the line. Like any slip, it leaves
-  an offer to `insist` standing.
+- A `.`, `!` or `?` ahead of a word is refused before any other mistake in the line. Like any slip,
+  it leaves an offer to `insist` standing.
 - A line with no word, such as `?` or `...`, does a `look`.
 - You get one call, and it gives both the stray's number and its owner.
 - A call can give the plate as `A`, `[A]`, `Akosua` or `Akosua's`, before or after the number.

@@ -106,7 +106,7 @@ from start to finish, is only tested.
 - A call that you've crossed out changes nothing. Any other wins exactly when it gives the stray's
   number and owner. It counts as proved exactly when no load that fits the notebook and your clues
   has another answer.
-- A line is refused for its punctuation exactly when a word follows a `.`, `!` or `?`. That line
+- A line gets the refusal about `.`, `!` and `?` exactly when a word follows one of those. That line
   changes nothing, and nor does any other that can't be read as a command.
 - A hint is right about whether you've heard enough, and whether a proof is still in reach. If it
   names a stallholder, you can ask them and still afford a proof.
