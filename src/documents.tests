@@ -1,24 +1,23 @@
 // What README.md, NOTES.md and the help tell a player.
 import ./commands { Command }
 import ./dealer { Level }
+import ./helpers/printed { unwrapped }
 import ./puzzles { Puzzle }
 import ./screens
 
-const readme: [u8] = embed "../README.md"
-const notes: [u8] = embed "../NOTES.md"
-
-// Returns the words, with single spaces between them.
-fn prose(document: [u8]) -> Text { document.utf8_lossy().words().list().join(" ") }
+const readme: Str = embed "../README.md"
+const notes: Str = embed "../NOTES.md"
 
 test "neither document plays down the opening screen's hint" {
-  sentences = prose(each(readme, notes)).split_text(". ").map(sentence => sentence.lower_ascii())
+  sentences =
+    unwrapped(each(readme, notes)).split_text(". ").map(sentence => sentence.lower_ascii())
   for sentence in sentences.filter(sentence => sentence.contains("hint")) {
     expect not sentence.contains("slight") and not sentence.contains("little")
   }
 }
 
 test "the README gives the size of the opening screen's hint, and the notes point there" {
-  expect prose(readme).contains(
+  expect unwrapped(readme).contains(
     each(
       "| The owner, by eye | 59% | 45% | 43% |",
       "| The owner, by a fitted score | 69% | 60% | 56% |",
@@ -28,18 +27,18 @@ test "the README gives the size of the opening screen's hint, and the notes poin
     )
   )
 
-  expect prose(notes).contains("README.md gives the figures")
+  expect unwrapped(notes).contains("README.md gives the figures")
 }
 
 test "the README doesn't print the load of day 12" {
-  expect not prose(readme).contains("H M A C F")
+  expect not unwrapped(readme).contains("H M A C F")
 }
 
 fn option(line: Str, name: Str) -> Str? { line.cut_text("{name} ").1?.cut_in(ascii_set(" `")).0 }
 
 // The puzzle of each day that the README names.
 fn suggested_puzzles() -> List<Puzzle> {
-  readme.utf8_lossy().lines().filter_map(line => {
+  readme.lines().filter_map(line => {
     day = try option(line, "--day")?.to_int()
     level = Level.from_name(option(line, "--level") else "usual") else panic("no level in {line}")
     dealer.deal(level, day)
@@ -48,14 +47,16 @@ fn suggested_puzzles() -> List<Puzzle> {
 
 // What the README has in backticks, and the first column of the help.
 fn examples() -> List<Text> {
-  readme.utf8_lossy().split('`').map(part => "{part}")
+  readme.split('`').map(part => "{part}")
     + screens.help.lines().map(line => "{line.cut_text("  ").0}")
 }
 
 test "no example gives away the load or the stray of a day that the README suggests" {
   puzzle = each(suggested_puzzles())
-  load = puzzle.load.map(yam => yam.letter()).join(each(" ", "-", ", "))
-  expect not prose(readme).contains(load) and not prose(screens.help).contains(load)
+  load = puzzle.load.map(yam => yam.letter()).join(each("", "-", ","))
+  for document in [readme, screens.help] {
+    expect not unwrapped(document).replace(" ", "").contains(load)
+  }
 
   // Half of the answer is too much, so an example has neither the stray's number nor its owner.
   stray = puzzle.stray()

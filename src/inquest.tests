@@ -1,7 +1,8 @@
 // The referee's check of an ending: what happened, what the stack was, and who could have known.
 // Like the referee, it calls none of the game's code.
+import ./helpers/printed { unwrapped }
 import ./reasoning_review { Review }
-import ./referee { Referee, unwrapped }
+import ./referee { Referee }
 
 // How the player ended the game. A call is written as in "3 A".
 pub type Finish = call(Text) | drop(name: Text) | quit
@@ -46,7 +47,7 @@ fn expect_stack(notes: Referee, section: Str) -> List<Text> {
     )
   }
 
-  expect section.lines().map(row => unwrapped(row)) == ["THE STACK"] + rows
+  expect section.lines().map(row => row.words().list().join(" ")) == ["THE STACK"] + rows
   load
 }
 

@@ -1,6 +1,7 @@
 // These tests run the real main on a simulated machine.
 import server/scenarios { run_command }
-import ./referee { revealed_stack, unwrapped }
+import ./helpers/printed { section, unwrapped }
+import ./referee { revealed_stack }
 
 fn with_tool(scene: fn()) { scenarios.run(main, autostart: false, scene) }
 
@@ -12,7 +13,7 @@ const questions = "ask esi\nask kojo\nask musa\nask tetteh\nask pokua"
 fn transcript(input: Str) -> Text {
   outcome = run_command("--level easy --day 1", input: input)
   expect outcome.exit_code == 0 and outcome.stderr == ""
-  outcome.stdout.replace("\n", " ")
+  unwrapped(outcome.stdout)
 }
 
 fn expect_ending(input: Str, verdict: Str) {
@@ -78,11 +79,6 @@ fn replies(options: Str, moves: Str) -> List<Text> {
   outcome = run_command(options, input: moves.replace(", ", "\n"))
   expect outcome.exit_code == 0 and outcome.stderr == ""
   outcome.stdout.split_text(screens.prompt).map(reply => "{reply.trim()}")
-}
-
-fn section(reply: Str, start: Str) -> Text {
-  reply.split_text("\n\n").first_where(part => part.starts_with(start))
-    else panic("no {start} in {reply}")
 }
 
 const day_12 = "--level usual --day 12"

@@ -2,6 +2,7 @@
 // waybill is C, F, H and M, the suspects are A, B and G, and the load is H-M-A-C-F.
 import ./dealer
 import ./games { Game }
+import ./helpers/printed { paragraphs }
 import ./play { respond }
 
 const day_12 = dealer.deal(:usual, 12)
@@ -29,7 +30,7 @@ pub fn refusal(before: Game, line: Str) -> Text {
   var game = before
   told = respond(edit game, line)
   expect game == before
-  told.replace("\n", " ")
+  told
 }
 
 test "day 12 keeps its puzzle" {
@@ -203,12 +204,8 @@ test "all four commands are free, and leave an offer to insist standing" {
   expect game.warned_about is not none and game == after(all_four + ["yaw"])
 }
 
-fn ending(game: Game, line: Str) -> List<Text> {
-  reply(game, line).split_text("\n\n").map(section => section.replace("\n", " "))
-}
-
 test "an ending has no line about a pencil that was right, even by luck" {
-  parts = ending(after(["vida", "tetteh", "kojo"] + solved + ["pokua"]), "name 3 A")
+  parts = paragraphs(reply(after(["vida", "tetteh", "kojo"] + solved + ["pokua"]), "name 3 A"))
   expect parts[0].ends_with("invoice. PROVED.")
   expect not parts.any(part => part.contains("pencil"))
   expect reply(after(solved), "quit") == reply(after([]), "quit")
@@ -216,7 +213,7 @@ test "an ending has no line about a pencil that was right, even by luck" {
 
 test "a proved call still owns up to the pencil's slips" {
   game = after(all_four + ["pencil 2 3 not red", "name 3 A", "name 2 G", "rub 3", "pencil 1 5 M"])
-  parts = ending(game, "name 3 A")
+  parts = paragraphs(reply(game, "name 3 A"))
   expect parts[0].ends_with("invoice. PROVED.") and parts[1].starts_with("THE STACK")
   expect parts[2] == "Your pencil went wrong at 1 and 5."
   expect parts[3].starts_with("THE REASONING")
@@ -224,7 +221,7 @@ test "a proved call still owns up to the pencil's slips" {
 
 test "a load that's dropped after some pencil work has nine yams, and the slip" {
   game = after(all_four + ["ask yaw", "pencil 4 not C", "rub 1", "check", "suppose H M A C F"])
-  parts = ending(game, "insist")
+  parts = paragraphs(reply(game, "insist"))
   expect parts[0].ends_with("DROPPED.") and parts[1].count("(") == 9
   expect parts[2] == "Your pencil went wrong at 4."
 }
@@ -232,7 +229,7 @@ test "a load that's dropped after some pencil work has nine yams, and the slip" 
 test "every ending gains the line about the pencil, and nothing else" {
   lines = all_four[..each(0, 4)]
   line = each("name 3 A", "name 3 G", "name 2 A", "quit")
-  var expected = ending(after(lines), line)
+  var expected = paragraphs(reply(after(lines), line))
   expected.insert(2, "Your pencil went wrong at 1, 2 and 4.")
-  expect ending(after(lines + ["pencil all not H M C"]), line) == expected
+  expect paragraphs(reply(after(lines + ["pencil all not H M C"]), line)) == expected
 }

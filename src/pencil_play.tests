@@ -2,6 +2,7 @@
 import random { Rng }
 import ./dealer { Level }
 import ./games { Game }
+import ./helpers/printed { expect_tidy }
 import ./paper { Paper }
 import ./play { respond }
 import ./puzzles { Puzzle }
@@ -20,7 +21,7 @@ type Sitting { game: Game, paper: Paper, rng: Rng, log: List<(Text, Text)> = [] 
 
 fn Sitting.say(edit self, line: Str) -> Text {
   reply = respond(edit @game, line)
-  expect reply.is_ascii() and reply.lines().all(row => row.size <= 78)
+  expect_tidy(reply)
   @log.push((line, reply))
   reply
 }

@@ -2,6 +2,7 @@
 import random
 import ./dealer { Level }
 import ./deduction { Answer }
+import ./helpers/printed { expect_tidy, unwrapped }
 import ./inquest { Finish }
 import ./plates
 import ./puzzles { Puzzle, Soreness }
@@ -9,10 +10,6 @@ import ./referee
 
 type Day = Int where 1 <= it <= 1000
 type Visits = List<Keeper> where it.size <= 10
-
-fn expect_tidy(printed: Str) {
-  expect printed.is_ascii() and printed.lines().all(line => line.size <= 78)
-}
 
 fn read_notes(edit game: Game) -> referee.Referee { referee.read(respond(edit game, "look")) }
 
@@ -35,7 +32,7 @@ fn play_out(puzzle: Puzzle, visits: [Keeper], plan: Plan, choice: Size) {
   for keeper in visits { _ = visit(edit game, keeper) }
   finish = choose_finish(edit game, plan, choice)
   notes = read_notes(edit game)
-  hint = referee.unwrapped(respond(edit game, "hint"))
+  hint = unwrapped(respond(edit game, "hint"))
   ending = respond(edit game, match finish {
     :call(call) => "name {call}"
     :drop(_) => "insist"
@@ -47,7 +44,7 @@ fn play_out(puzzle: Puzzle, visits: [Keeper], plan: Plan, choice: Size) {
   inquest.expect_fair_ending(market, notes, finish, ending)
 
   // The reasoning has been checked, so the last hint has to agree with it.
-  told = referee.unwrapped(ending)
+  told = unwrapped(ending)
   expect hint.contains("You've heard enough.") == told.contains("Your clues were enough.")
   expect hint.contains("no questions that you can afford")
     == (told.contains("Going to just") and not notes.remarks.is_empty())
@@ -116,13 +113,13 @@ fn expect_proof_by_hints(puzzle: Puzzle) {
   market = read_notes(edit game)
   while respond(edit game, "hint").cut_text("instinct says ").1 is some(name) {
     reply = respond(edit game, "ask {name}")
-    expect reply.replace("\n", " ").contains("Up goes")
+    expect unwrapped(reply).contains("Up goes")
   }
 
   notes = read_notes(edit game)
   [call] = notes.open_calls() else panic("there's no proof")
   ending = respond(edit game, "name {call}")
-  expect ending.replace("\n", " ").contains("invoice. PROVED.")
+  expect unwrapped(ending).contains("invoice. PROVED.")
   inquest.expect_fair_ending(market, notes, :call(call), ending)
 }
 
@@ -197,7 +194,7 @@ test "the opening and the notebook tell of the same yams as the key" {
   notebook = respond(edit game, "notebook")
   notes.expect_same_plates(notebook)
   expect begin(game).contains(notebook)
-  opening = referee.unwrapped(begin(game))
+  opening = unwrapped(begin(game))
   expect opening.contains("The waybill says {notes.waybill.size} yams.")
   expect opening.contains("which is never wrong, says {notes.load_height()}.")
 }

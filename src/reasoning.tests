@@ -1,3 +1,4 @@
+import ./helpers/printed { unwrapped }
 import ./samples { esi, puzzle, tetteh, yaw }
 
 test "a proof is explained with the player's own clues, the most telling first" {
@@ -22,14 +23,14 @@ test "a clue that the proof doesn't need is left out" {
 }
 
 test "a player who stopped short is told what else was in reach" {
-  told = explain(puzzle(), [yaw]).replace("\n", " ")
+  told = unwrapped(explain(puzzle(), [yaw]))
   expect told.starts_with(
     "Your clues allowed A at 3 or K at 3. You could still have afforded Tetteh,"
   )
 }
 
 test "a player who spent her neck badly is shown a route from the start" {
-  told = explain(puzzle(), [esi]).replace("\n", " ")
+  told = unwrapped(explain(puzzle(), [esi]))
   expect told.contains("Going to just Yaw, then Tetteh would have settled it, for 6 kg.")
 }
 

@@ -1,7 +1,8 @@
 // The referee's check of an ending's reasoning. Each finding has to follow from the notebook and
 // the clues quoted so far, and a sentence that it can't read is a failure.
+import ./helpers/printed { paragraphs }
 import ./plain_english
-import ./referee { Offer, Referee, Remark, numbers_in, unwrapped }
+import ./referee { Offer, Referee, Remark, numbers_in }
 
 type Loads = List<List<Text>>
 
@@ -9,7 +10,7 @@ type Loads = List<List<Text>>
 pub data Review { notes: Referee, market: Referee, load: List<Text> }
 
 pub fn Review.expect_sound(self, reasoning: Str) {
-  sections = reasoning.split_text("\n\n").map(section => unwrapped(section))
+  sections = paragraphs(reasoning)
   route = @read_route(sections[0])
   expect Set.of(route).size == route.size
   expect route.sum(name => @offer(name).kilos) <= @market.spare

@@ -1,5 +1,6 @@
 // A player who knows only what the game has printed, and solves it by trying every load. It calls
 // none of the game's code.
+import ./helpers/printed { unwrapped }
 import ./plain_english
 
 // `on_top` is the gifts that the stallholder saw, from the bottom up.
@@ -77,9 +78,6 @@ fn Referee.read_offers(edit self, section: Str) {
 pub fn numbers_in(text: Str) -> List<Int> {
   text.words().filter_map(word => word.trim_chars(",").to_int())
 }
-
-// Undoes the wrapping of a paragraph.
-pub fn unwrapped(text: Str) -> Text { text.words().list().join(" ") }
 
 pub fn Referee.load_height(self) -> Int { @waybill.size + 1 }
 

@@ -1,3 +1,4 @@
+import ./helpers/printed { unwrapped }
 import ./puzzles { Puzzle, Stall }
 import ./samples { esi, puzzle, tetteh, yaw }
 
@@ -48,7 +49,7 @@ test "the help says which yam touches the bottom" {
 }
 
 test "the help explains both halves of never two" {
-  told = help.replace("\n", " ")
+  told = unwrapped(help)
   expect told.contains(`never two" means that some muddy one lies just above a forked one, and`)
   expect told.contains("no muddy one anywhere in the stack lies just above two forked ones.")
 }

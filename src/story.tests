@@ -1,3 +1,4 @@
+import ./helpers/printed { unwrapped }
 import ./samples
 
 test "a visit has the stallholder's banter, the clue and the yam" {
@@ -6,5 +7,5 @@ test "a visit has the stallholder's banter, the clue and the yam" {
   [greeting, clue, favor] = visit(game, samples.esi).split_text("\n\n").list() else panic("3 parts")
   expect greeting.contains("Auntie Esi")
   expect clue == `    "Nothing bristled touches the bottom."`
-  expect favor.replace("\n", " ").ends_with("Up goes one of Baffour's, 2 kg.")
+  expect unwrapped(favor).ends_with("Up goes one of Baffour's, 2 kg.")
 }

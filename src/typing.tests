@@ -1,7 +1,7 @@
 // How a line's punctuation is read. Each game is day 12 of the usual level, as in pencil_games.
+import ./helpers/printed { unwrapped }
 import ./pencil_games { after, fits, refusal, reply, row, whole_grid }
 import ./play { respond }
-import ./referee { unwrapped }
 import ./yams { Yam }
 
 const early_stop = `A ".", "!" or "?" can only come at the end of a line.`

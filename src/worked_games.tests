@@ -2,9 +2,9 @@
 // none depends on what a day deals.
 import ./deduction { Notebook }
 import ./games { Game }
+import ./helpers/printed { paragraphs, unwrapped }
 import ./play { respond }
 import ./puzzles { Puzzle, Stall }
-import ./referee { unwrapped }
 import ./yams { Yam }
 
 // The letters run from the bottom up, as in "J-K-B-H".
@@ -36,9 +36,7 @@ fn last_clue(load: Str, questions: Str) -> Text {
 }
 
 // Returns each paragraph of the reply to `line`, on a line of its own.
-fn reply(take game: Game, line: Str) -> List<Text> {
-  respond(edit game, line).split_text("\n\n").map(section => unwrapped(section))
-}
+fn reply(take game: Game, line: Str) -> List<Text> { paragraphs(respond(edit game, line)) }
 
 test last_clue {
   "J-B-K-H", "serwaa"                 => "A muddy one lies just above a forked one, never two."
