@@ -1,4 +1,4 @@
-import ./samples
+import ./helpers/samples
 
 fn read(line: Str) -> Command { parse(line, samples.puzzle().notebook) }
 

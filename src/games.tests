@@ -1,28 +1,23 @@
-import ./samples { esi, puzzle, tetteh, vida, yaw }
+import ./helpers/playing { after }
+import ./helpers/samples { esi, puzzle, tetteh, vida, yaw }
 
 const stray = Answer { place: 3, yam: :akosua }
 
-fn after(stalls: [Stall]) -> Game {
-  var game = Game(puzzle())
-  for stall in stalls { _ = game.ask(stall) }
-  game
-}
-
-fn ending_of(stalls: [Stall], answer: Answer) -> Ending? {
-  var game = after(stalls)
+fn ending_of(questions: [Str], answer: Answer) -> Ending? {
+  var game = after(puzzle(), questions)
   game.call(answer)
   game.ending
 }
 
 test "the right call is proved only if the clues allow no other" {
-  expect ending_of([yaw, tetteh], stray) == :proved
-  expect ending_of([yaw], stray) == :guessed
+  expect ending_of(["yaw", "tetteh"], stray) == :proved
+  expect ending_of(["yaw"], stray) == :guessed
   expect ending_of([], stray) == :guessed
 }
 
 test "half an answer is wrong" {
   answer = each(Answer { place: 2, yam: :akosua }, Answer { place: 3, yam: :kwame })
-  expect ending_of([yaw, tetteh], answer) == :wrong(answer)
+  expect ending_of(["yaw", "tetteh"], answer) == :wrong(answer)
 }
 
 test "each stallholder helps once, for one yam" {
@@ -33,7 +28,7 @@ test "each stallholder helps once, for one yam" {
 }
 
 test "a yam that's too heavy brings a warning each time, and no clue" {
-  var game = after([esi])
+  var game = after(puzzle(), ["esi"])
   expect game.ask(vida) == :too_heavy
   expect game.ask(vida) == :too_heavy
   expect game.asked == [esi] and game.ending is none
@@ -42,15 +37,15 @@ test "a yam that's too heavy brings a warning each time, and no clue" {
 }
 
 test "insisting does nothing without a fresh warning" {
-  stalls: List<Stall> = each([], [esi], [esi, vida, yaw], [esi, vida, esi])
-  var game = after(stalls)
+  questions: List<Str> = each([], ["esi"], ["esi", "vida", "yaw"], ["esi", "vida", "esi"])
+  var game = after(puzzle(), questions)
   game.insist()
   expect game.ending is none
 }
 
 test "hints lead to a proof, or say that it's out of reach" {
-  expect after([]).hint() == :ask(yaw)
-  expect after([yaw]).hint() == :ask(tetteh)
-  expect after([yaw, tetteh]).hint() == :heard_enough
-  expect after([esi]).hint() == :out_of_reach
+  expect after(puzzle(), []).hint() == :ask(yaw)
+  expect after(puzzle(), ["yaw"]).hint() == :ask(tetteh)
+  expect after(puzzle(), ["yaw", "tetteh"]).hint() == :heard_enough
+  expect after(puzzle(), ["esi"]).hint() == :out_of_reach
 }

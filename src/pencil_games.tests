@@ -1,41 +1,13 @@
-// The owner's cases for the pencil, played a line at a time. Each is day 12 of the usual level: the
-// waybill is C, F, H and M, the suspects are A, B and G, and the load is H-M-A-C-F.
-import ./dealer
-import ./games { Game }
+// The owner's cases for the pencil, played a line at a time.
+import ./helpers/playing { after, grid_row, refusal, reply }
 import ./helpers/printed { paragraphs }
+import ./helpers/samples { day_12, whole_grid }
 import ./play { respond }
-
-const day_12 = dealer.deal(:usual, 12)
-
-pub const whole_grid = """
-  5  C F H M  A B G
-  4  C F H M  A B G
-  3  C F H M  A B G
-  2  C F H M  A B G
-  1  C F H M  A B G
-  """
-
-pub fn after(lines: [Str]) -> Game {
-  var game = Game(day_12)
-  for line in lines { _ = respond(edit game, line) }
-  game
-}
-
-pub fn reply(take game: Game, line: Str) -> Text { respond(edit game, line) }
-
-pub fn row(game: Game, place: Int) -> Text { reply(game, "pencil").lines()[5 - place] }
-
-// Returns the refusal, once it's seen to have changed nothing.
-pub fn refusal(before: Game, line: Str) -> Text {
-  var game = before
-  told = respond(edit game, line)
-  expect game == before
-  told
-}
 
 test "day 12 keeps its puzzle" {
   expect day_12.load == [:hawa, :mansa, :akosua, :comfort, :fuseini]
-  expect after(["vida", "tetteh", "kojo", "pokua"]).heard().map(heard => heard.clue.sentence()) == [
+  game = after(day_12, ["vida", "tetteh", "kojo", "pokua"])
+  expect game.heard().map(heard => heard.clue.sentence()) == [
     "The highest forked one is number 4.",
     "Exactly 4 in the whole stack are blunt.",
     "Exactly 3 of the bottom three are bristled.",
@@ -44,12 +16,12 @@ test "day 12 keeps its puzzle" {
 }
 
 test "the grid has a row for each starting number, however many yams are added" {
-  var game = after(["vida", "tetteh"][..each(0..=2)])
+  var game = after(day_12, ["vida", "tetteh"][..each(0..=2)])
   expect respond(edit game, "pencil") == whole_grid
 }
 
 test "a mark stands for every plate that shows it" {
-  var game = after(["vida", "pencil 4 forked"])
+  var game = after(day_12, ["vida", "pencil 4 forked"])
   expect respond(edit game, "pencil 5 not forked") == """
     5  . F H M  . B .
     4  C . . .  A . G
@@ -60,21 +32,21 @@ test "a mark stands for every plate that shows it" {
 }
 
 test "keeping some plates crosses out the others, and restores nothing" {
-  expect row(after(["pencil 3 not H M"]), 3) == "3  C F . .  A B G"
-  expect row(after(["pencil 3 H M"]), 3) == "3  . . H M  . . ."
-  expect row(after(["pencil 3 not H", "pencil 3 H M"]), 3) == "3  . . . M  . . ."
+  expect grid_row(after(day_12, ["pencil 3 not H M"]), 3) == "3  C F . .  A B G"
+  expect grid_row(after(day_12, ["pencil 3 H M"]), 3) == "3  . . H M  . . ."
+  expect grid_row(after(day_12, ["pencil 3 not H", "pencil 3 H M"]), 3) == "3  . . . M  . . ."
 }
 
 test "a line that would empty a row is refused whole, and names just those rows" {
-  game = after(["vida", "pencil 4 forked"])
+  game = after(day_12, ["vida", "pencil 4 forked"])
   expect refusal(game, "pencil 3 4 muddy")
     == "That would leave no plate at 4, so nothing was crossed out."
-  expect refusal(after(["pencil 4 1 2 forked"]), "pencil all not C A G")
+  expect refusal(after(day_12, ["pencil 4 1 2 forked"]), "pencil all not C A G")
     == "That would leave no plate at 1, 2 and 4, so nothing was crossed out."
 }
 
 test "a bad pencil line says what's wrong, and changes nothing" {
-  game = after(["vida", "pencil 4 forked"])
+  game = after(day_12, ["vida", "pencil 4 forked"])
   expect refusal(game, each("pencil 6 not H", "pencil 0 H")).contains("that you set out with")
   expect refusal(game, each("pencil 3", "pencil 3 not")).starts_with("Which plates?")
   expect refusal(game, "pencil 3 H K").contains("no plate in your notebook")
@@ -82,15 +54,15 @@ test "a bad pencil line says what's wrong, and changes nothing" {
 }
 
 test "rub restores a row, or just the plates that it's given" {
-  expect row(after(["pencil 3 G", "rub 3 H"]), 3) == "3  . . H .  . . G"
-  expect row(after(["pencil 3 G", "rub 3 sandy"]), 3) == "3  C F . M  . . G"
-  var game = after(["pencil 3 4 G", "rub 3"])
-  expect row(game, 3) == "3  C F H M  A B G" and row(game, 4) == "4  . . . .  . . G"
+  expect grid_row(after(day_12, ["pencil 3 G", "rub 3 H"]), 3) == "3  . . H .  . . G"
+  expect grid_row(after(day_12, ["pencil 3 G", "rub 3 sandy"]), 3) == "3  C F . M  . . G"
+  var game = after(day_12, ["pencil 3 4 G", "rub 3"])
+  expect grid_row(game, 3) == "3  C F H M  A B G" and grid_row(game, 4) == "4  . . . .  . . G"
   expect respond(edit game, "rub all") == whole_grid
 }
 
 test "a bad rub line says what's wrong, and changes nothing" {
-  game = after(["vida", "pencil 4 forked"])
+  game = after(day_12, ["vida", "pencil 4 forked"])
   expect refusal(game, "rub").starts_with("At which numbers?")
   expect refusal(game, "rub 4 not C").contains("only goes in a pencil line")
   expect refusal(game, "rub 4 6").contains("that you set out with")
@@ -99,24 +71,24 @@ test "a bad rub line says what's wrong, and changes nothing" {
 
 test "the grid comes with a look or a clue just while something is crossed out" {
   line = each("look", "ask tetteh")
-  plain = reply(after(["vida"]), line)
+  plain = reply(after(day_12, ["vida"]), line)
   expect not plain.contains("A B G")
 
-  game = after(["vida", "pencil 4 forked", "pencil 5 not forked"])
+  game = after(day_12, ["vida", "pencil 4 forked", "pencil 5 not forked"])
   shown = "YOUR PENCIL\n{reply(game, "pencil")}\n\n"
   expect reply(game, line) == plain.replace("\nASK ", "\n{shown}ASK ")
-  expect reply(after(["vida", "pencil 3 G", "rub all"]), line) == plain
-  expect reply(after(["vida", "pencil 3 not G", "rub 3 G"]), line) == plain
-  expect reply(after(["vida", "pencil all C F H M A B G"]), line) == plain
+  expect reply(after(day_12, ["vida", "pencil 3 G", "rub all"]), line) == plain
+  expect reply(after(day_12, ["vida", "pencil 3 not G", "rub 3 G"]), line) == plain
+  expect reply(after(day_12, ["vida", "pencil all C F H M A B G"]), line) == plain
 }
 
 const nothing_more = "All sound. Nothing more to cross out."
 
 test "check says where there's more to cross out, as the clues come in" {
-  expect reply(after([]), "check") == nothing_more
-  expect reply(after(["vida"]), "check") == "All sound. More to cross out at 4 and 5."
+  expect reply(after(day_12, []), "check") == nothing_more
+  expect reply(after(day_12, ["vida"]), "check") == "All sound. More to cross out at 4 and 5."
 
-  var game = after(["vida", "pencil 4 forked", "pencil 5 not forked"])
+  var game = after(day_12, ["vida", "pencil 4 forked", "pencil 5 not forked"])
   expect reply(game, "check") == nothing_more
   _ = respond(edit game, "ask tetteh")
   expect reply(game, "check") == "All sound. More to cross out at 1, 2, 3 and 5."
@@ -127,31 +99,31 @@ test "check says where there's more to cross out, as the clues come in" {
 }
 
 test "a lucky crossing is as hasty as a wrong one" {
-  var game = after(["vida", "tetteh", "pencil 3 A"])
+  var game = after(day_12, ["vida", "tetteh", "pencil 3 A"])
   expect reply(game, "check") == "Too hasty at 3."
   for line in ["rub 3", "pencil 3 G"] { _ = respond(edit game, line) }
   expect reply(game, "check") == "Too hasty at 3."
   expect refusal(game, "pencil 3 A").contains("no plate at 3,")
-  expect row(game, 3) == "3  . . . .  . . G"
+  expect grid_row(game, 3) == "3  . . . .  . . G"
 }
 
 const solved: List<Str> = ["pencil 1 H", "pencil 2 M", "pencil 3 A", "pencil 4 C", "pencil 5 F"]
 
 test "check takes the clues together, and a later one can make a crossing sound" {
-  var game = after(["vida", "tetteh", "kojo"] + solved)
+  var game = after(day_12, ["vida", "tetteh", "kojo"] + solved)
   expect reply(game, "check") == "Too hasty at 1, 2 and 3."
   _ = respond(edit game, "ask pokua")
   expect reply(game, "check") == nothing_more
 }
 
 test "check takes nothing after it" {
-  expect refusal(after([]), "check 3").starts_with("A check covers the whole grid.")
+  expect refusal(after(day_12, []), "check 3").starts_with("A check covers the whole grid.")
 }
 
-pub const fits = "That fits all you've heard."
+const fits = "That fits all you've heard."
 
 test "suppose passes any load that fits, and quotes just the earliest clue that one breaks" {
-  game = after(["vida", "tetteh"])
+  game = after(day_12, ["vida", "tetteh"])
   expect reply(game, each("suppose H M A C F", "suppose h-m-g-c-f")) == fits
   expect reply(game, "suppose H M B C F") == """
     That can't be. Teacher Tetteh told you:
@@ -164,7 +136,7 @@ test "suppose passes any load that fits, and quotes just the earliest clue that 
 }
 
 test "suppose neither reads nor changes the grid" {
-  before = after(["vida", "tetteh", "pencil 3 G"])
+  before = after(day_12, ["vida", "tetteh", "pencil 3 G"])
   var game = copy before
   expect respond(edit game, "suppose H M A C F") == fits
   expect respond(edit game, "suppose H M G F C") != fits
@@ -172,7 +144,7 @@ test "suppose neither reads nor changes the grid" {
 }
 
 test "a bad suppose line says what's wrong, and changes nothing" {
-  game = after(["vida", "tetteh"])
+  game = after(day_12, ["vida", "tetteh"])
   expect refusal(game, each("suppose", "suppose -")).starts_with("Suppose what?")
   expect refusal(game, "suppose H M A C").contains("leaves out a plate")
   expect refusal(game, each("suppose H H A C F", "suppose H M A C F H H")).contains("a plate twice")
@@ -183,7 +155,7 @@ test "a bad suppose line says what's wrong, and changes nothing" {
 const all_four: List<Str> = ["vida", "tetteh", "kojo", "pokua"]
 
 test "a call that's crossed out is refused in the same words, right or wrong" {
-  var game = after(all_four + ["pencil 2 3 not red"])
+  var game = after(day_12, all_four + ["pencil 2 3 not red"])
   advice = "To make that call, rub it out first."
   expect refusal(game, "name 3 A") == "You've crossed out A at 3. {advice}"
   expect refusal(game, "name 2 G") == "You've crossed out G at 2. {advice}"
@@ -194,25 +166,27 @@ test "a call that's crossed out is refused in the same words, right or wrong" {
 test "otherwise hints and verdicts ignore the grid" {
   lines = all_four[..each(1, 4)]
   line = each("hint", "name 3 A")
-  expect reply(after(lines + solved), line) == reply(after(lines), line)
+  expect reply(after(day_12, lines + solved), line) == reply(after(day_12, lines), line)
 }
 
 test "all four commands are free, and leave an offer to insist standing" {
-  var game = after(all_four + ["yaw"])
+  var game = after(day_12, all_four + ["yaw"])
   lines = ["pencil", "pencil 3 G", "pencil 3 A", "name 3 A", "rub 3", "check", "suppose H M A C F"]
   for line in lines { _ = respond(edit game, line) }
-  expect game.warned_about is not none and game == after(all_four + ["yaw"])
+  expect game.warned_about is not none and game == after(day_12, all_four + ["yaw"])
 }
 
 test "an ending has no line about a pencil that was right, even by luck" {
-  parts = paragraphs(reply(after(["vida", "tetteh", "kojo"] + solved + ["pokua"]), "name 3 A"))
+  game = after(day_12, ["vida", "tetteh", "kojo"] + solved + ["pokua"])
+  parts = paragraphs(reply(game, "name 3 A"))
   expect parts[0].ends_with("invoice. PROVED.")
   expect not parts.any(part => part.contains("pencil"))
-  expect reply(after(solved), "quit") == reply(after([]), "quit")
+  expect reply(after(day_12, solved), "quit") == reply(after(day_12, []), "quit")
 }
 
 test "a proved call still owns up to the pencil's slips" {
-  game = after(all_four + ["pencil 2 3 not red", "name 3 A", "name 2 G", "rub 3", "pencil 1 5 M"])
+  lines = all_four + ["pencil 2 3 not red", "name 3 A", "name 2 G", "rub 3", "pencil 1 5 M"]
+  game = after(day_12, lines)
   parts = paragraphs(reply(game, "name 3 A"))
   expect parts[0].ends_with("invoice. PROVED.") and parts[1].starts_with("THE STACK")
   expect parts[2] == "Your pencil went wrong at 1 and 5."
@@ -220,7 +194,8 @@ test "a proved call still owns up to the pencil's slips" {
 }
 
 test "a load that's dropped after some pencil work has nine yams, and the slip" {
-  game = after(all_four + ["ask yaw", "pencil 4 not C", "rub 1", "check", "suppose H M A C F"])
+  lines = all_four + ["ask yaw", "pencil 4 not C", "rub 1", "check", "suppose H M A C F"]
+  game = after(day_12, lines)
   parts = paragraphs(reply(game, "insist"))
   expect parts[0].ends_with("DROPPED.") and parts[1].count("(") == 9
   expect parts[2] == "Your pencil went wrong at 4."
@@ -229,7 +204,7 @@ test "a load that's dropped after some pencil work has nine yams, and the slip" 
 test "every ending gains the line about the pencil, and nothing else" {
   lines = all_four[..each(0, 4)]
   line = each("name 3 A", "name 3 G", "name 2 A", "quit")
-  var expected = paragraphs(reply(after(lines), line))
+  var expected = paragraphs(reply(after(day_12, lines), line))
   expected.insert(2, "Your pencil went wrong at 1, 2 and 4.")
-  expect paragraphs(reply(after(lines + ["pencil all not H M C"]), line)) == expected
+  expect paragraphs(reply(after(day_12, lines + ["pencil all not H M C"]), line)) == expected
 }

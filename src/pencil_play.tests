@@ -2,13 +2,12 @@
 import random { Rng }
 import ./dealer { Level }
 import ./games { Game }
+import ./helpers/playing { Day }
 import ./helpers/printed { expect_tidy }
 import ./paper { Paper }
 import ./play { respond }
 import ./puzzles { Puzzle }
 import ./referee
-
-type Day = Int where 1 <= it <= 1000
 
 // Random crossings are nearly always hasty, so `deduce` rubs a row out and fills it in soundly.
 type Move = ask | pencil | rub | deduce | suppose | crossed_call

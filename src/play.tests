@@ -2,13 +2,13 @@
 import random
 import ./dealer { Level }
 import ./deduction { Answer }
+import ./helpers/playing { Day, after }
 import ./helpers/printed { expect_tidy, unwrapped }
 import ./inquest { Finish }
 import ./plates
 import ./puzzles { Puzzle, Soreness }
 import ./referee
 
-type Day = Int where 1 <= it <= 1000
 type Visits = List<Keeper> where it.size <= 10
 
 fn read_notes(edit game: Game) -> referee.Referee { referee.read(respond(edit game, "look")) }
@@ -159,7 +159,7 @@ test "the help and the notebook fit the terminal" {
 }
 
 // What's printed before the ending. A hint is left out, since its advice does depend on the load.
-fn transcript(puzzle: Puzzle, visits: [Keeper]) -> List<Text> {
+fn printed_in_play(puzzle: Puzzle, visits: [Keeper]) -> List<Text> {
   var game = Game(puzzle), printed: List<Text> = [begin(game)]
   calls = puzzle.notebook.yams().map(yam => "name 9 {yam.name}")
     + puzzle.notebook.waybill.map(yam => "name 1 {yam.name}")
@@ -178,14 +178,13 @@ test "until the end, loads that bring the same clues print the same lines" (
 ) {
   set_time_limit(120s)
   puzzle = dealer.deal(:easy, day)
-  var game = Game(puzzle)
-  for keeper in visits { _ = respond(edit game, "ask {keeper.name}") }
+  game = after(puzzle, visits.map(keeper => keeper.name))
   twins = puzzle.notebook.possible_loads()
     .map(load => Puzzle { ..puzzle, load })
     .filter(twin => twin.heard(game.asked) == game.heard())
-  printed = transcript(puzzle, visits)
+  printed = printed_in_play(puzzle, visits)
   var rng = random.new(day)
-  for twin in rng.sample(twins, 4) { expect transcript(twin, visits) == printed }
+  for twin in rng.sample(twins, 4) { expect printed_in_play(twin, visits) == printed }
 }
 
 test "the opening and the notebook tell of the same yams as the key" {

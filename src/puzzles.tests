@@ -1,4 +1,4 @@
-import ./samples { esi, puzzle, tetteh, vida, yaw }
+import ./helpers/samples { esi, puzzle, tetteh, vida, yaw }
 
 expect puzzle().stray() == Answer { place: 3, yam: :akosua }
 

@@ -1,5 +1,5 @@
 import ./helpers/printed { unwrapped }
-import ./samples { esi, puzzle, tetteh, yaw }
+import ./helpers/samples { esi, puzzle, tetteh, yaw }
 
 test "a proof is explained with the player's own clues, the most telling first" {
   expect explain(puzzle(), [tetteh, yaw]) == """

@@ -1,15 +1,10 @@
+import ./helpers/playing { after }
 import ./helpers/printed { unwrapped }
-import ./puzzles { Puzzle, Stall }
-import ./samples { esi, puzzle, tetteh, yaw }
-
-fn after(stalls: [Stall]) -> Game {
-  var game = Game(puzzle())
-  for stall in stalls { _ = game.ask(stall) }
-  game
-}
+import ./puzzles { Puzzle }
+import ./helpers/samples { puzzle }
 
 test "a look shows the stack, the clues, and what each question would cost" {
-  expect look(after([esi])) == """
+  expect look(after(puzzle(), ["esi"])) == """
      4 [B]   (  ?  )                    WAYBILL
      3     (  ?  )                      [B] Baffour  blunt, smooth, muddy
      2     (  ?  )                      [L] Lariba   forked, smooth, muddy
@@ -32,16 +27,16 @@ test "a look shows the stack, the clues, and what each question would cost" {
 }
 
 test "the warnings come before the limit" {
-  expect spare_room(after([])) == "You can carry 6 kg more."
-  expect spare_room(after([yaw]))
+  expect spare_room(after(puzzle(), [])) == "You can carry 6 kg more."
+  expect spare_room(after(puzzle(), ["yaw"]))
     == "WARNING: 3 kg to spare. You can afford only one more question."
-  expect spare_room(after([yaw, tetteh]))
+  expect spare_room(after(puzzle(), ["yaw", "tetteh"]))
     == "WARNING: 0 kg to spare. Any yam on offer would bring the stack down."
 }
 
 test "until someone is asked, every load looks the same" {
   game = Game(Puzzle { ..puzzle(), load: each(puzzle().notebook.possible_loads()) })
-  expect look(game) == look(after([])) and notebook(game) == notebook(after([]))
+  expect look(game) == look(after(puzzle(), [])) and notebook(game) == notebook(after(puzzle(), []))
 }
 
 test "the help says which yam touches the bottom" {

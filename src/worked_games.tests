@@ -1,9 +1,8 @@
 // Games that the owner worked out by hand, played a line at a time. Each gives its own load, so
 // none depends on what a day deals.
 import ./deduction { Notebook }
-import ./games { Game }
+import ./helpers/playing { after, reply }
 import ./helpers/printed { paragraphs, unwrapped }
-import ./play { respond }
 import ./puzzles { Puzzle, Stall }
 import ./yams { Yam }
 
@@ -14,8 +13,8 @@ fn stack(letters: Str) -> List<Yam> {
   })
 }
 
-fn after(load: Str, questions: Str) -> Game {
-  var game = Game(Puzzle {
+fn worked_puzzle(load: Str) -> Puzzle {
+  Puzzle {
     notebook: Notebook { waybill: stack("B-H-J"), suspects: stack("G-K-M") },
     load: stack(load),
     stalls: [
@@ -25,18 +24,13 @@ fn after(load: Str, questions: Str) -> Game {
       Stall { keeper: :kojo, look: :low_count(:bristled), gift: :hawa, weight: 2 },
     ],
     allowance: 12,
-  })
-
-  for name in questions.words() { _ = respond(edit game, "ask {name}") }
-  game
+  }
 }
 
 fn last_clue(load: Str, questions: Str) -> Text {
-  after(load, questions).heard().last()?.clue.sentence() else panic("nobody was asked")
+  game = after(worked_puzzle(load), questions.words().list())
+  game.heard().last()?.clue.sentence() else panic("nobody was asked")
 }
-
-// Returns each paragraph of the reply to `line`, on a line of its own.
-fn reply(take game: Game, line: Str) -> List<Text> { paragraphs(respond(edit game, line)) }
 
 test last_clue {
   "J-B-K-H", "serwaa"                 => "A muddy one lies just above a forked one, never two."
@@ -50,24 +44,26 @@ test last_clue {
 }
 
 test "never two is about the whole stack, and not just one muddy yam" {
-  never_two = after("J-B-K-H", "serwaa").heard()[0].clue
+  never_two = after(worked_puzzle("J-B-K-H"), ["serwaa"]).heard()[0].clue
   expect never_two.is_true_of(stack("J-B-H-G-J"))
   expect not never_two.is_true_of(stack("J-B-H-G-J-B"))
 }
 
+const all_four: List<Str> = ["pokua", "vida", "serwaa", "kojo"]
+
 test "the reasoning counts both halves of Serwaa's answer" {
-  ending = reply(after("J-K-B-H", "pokua vida serwaa"), "quit")
+  ending = paragraphs(reply(after(worked_puzzle("J-K-B-H"), all_four[..3]), "quit"))
   expect ending[2].starts_with("THE REASONING Your clues allowed K at 2 or M at 2. ")
 }
 
 test "a deduction that needs never two is a proof" {
-  game = after("J-K-B-H", "pokua vida serwaa kojo")
-  expect reply(game, "hint")[0].starts_with("You've heard enough.")
-  expect reply(game, "name 2 K")[0].ends_with("invoice. PROVED.")
+  game = after(worked_puzzle("J-K-B-H"), all_four)
+  expect reply(game, "hint").starts_with("You've heard enough.")
+  expect paragraphs(reply(game, "name 2 K"))[0].ends_with("invoice. PROVED.")
 }
 
 test "a call that never two rules out is traced to Serwaa" {
-  ending = reply(after("J-K-B-H", "pokua vida serwaa kojo"), "name 3 K")
+  ending = paragraphs(reply(after(worked_puzzle("J-K-B-H"), all_four), "name 3 K"))
   expect ending[0] == unwrapped("""
     "Number 3," you say. "It's Kwame's." The mate draws it out, looks at it, and has the sense to
     say nothing. The lorry leaves with the load unsorted. You'll make it good with Kwame from your
@@ -77,8 +73,8 @@ test "a call that never two rules out is traced to Serwaa" {
 }
 
 test "the right number with the wrong owner has its own scene, and then ends as a wrong call" {
-  [scene, revealed, judgment, reasoning, ..] =
-    reply(after("J-K-B-H", "pokua vida serwaa kojo"), "name 2 M") else panic("a part is missing")
+  ending = reply(after(worked_puzzle("J-K-B-H"), all_four), "name 2 M")
+  [scene, revealed, judgment, reasoning, ..] = paragraphs(ending) else panic("a part is missing")
   expect scene.contains("Mansa is sent for") and scene.contains("Kwame")
   expect not scene.contains("unsorted")
   expect scene.ends_with(" RIGHT YAM, WRONG OWNER.")

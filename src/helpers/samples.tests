@@ -1,0 +1,34 @@
+// The puzzles that several test files play.
+import ../dealer
+import ../deduction { Notebook }
+import ../puzzles { Puzzle, Stall }
+
+pub const esi = Stall { keeper: :esi, look: :bottom(:bristled), gift: :baffour, weight: 2 }
+pub const yaw = Stall { keeper: :yaw, look: :place(3, :earth), gift: :baffour, weight: 3 }
+pub const tetteh = Stall { keeper: :tetteh, look: :count(:bristled), gift: :lariba, weight: 3 }
+pub const vida = Stall { keeper: :vida, look: :highest(:forked), gift: :lariba, weight: 5 }
+
+// A puzzle that's small enough to solve by hand. From the bottom up, the load is Baffour's (blunt,
+// smooth, muddy), Lariba's (forked, smooth, muddy) and the stray, Akosua's (forked, bristled, red).
+// Only Yaw and Teacher Tetteh together prove the answer, and they use up the whole allowance.
+pub fn puzzle() -> Puzzle {
+  Puzzle {
+    notebook: Notebook { waybill: [:baffour, :lariba], suspects: [:akosua, :kwame] },
+    load: [:baffour, :lariba, :akosua],
+    stalls: [esi, yaw, tetteh, vida],
+    allowance: 6,
+  }
+}
+
+// The waybill is C, F, H and M, the suspects are A, B and G, and the load is H-M-A-C-F from the
+// bottom up. Vida, Tetteh, Kojo and Pokua prove it.
+pub const day_12 = dealer.deal(:usual, 12)
+
+// Day 12's grid, with nothing crossed out.
+pub const whole_grid = """
+  5  C F H M  A B G
+  4  C F H M  A B G
+  3  C F H M  A B G
+  2  C F H M  A B G
+  1  C F H M  A B G
+  """
