@@ -1,54 +1,55 @@
 // These tests run the real main on a simulated machine.
 import server/scenarios { run_command }
+import ./helpers/command_line { replies, with_tool }
 import ./helpers/printed { section, unwrapped }
 import ./referee { revealed_stack }
 
-fn with_tool(scene: fn()) { scenarios.run(main, autostart: false, scene) }
+const easy_day = "--level easy --day 1"
 
-// On the easy level's first day, these prove that the stray is number 2, Dede's. They leave no
-// room for Vida's yam.
-const questions = "ask esi\nask kojo\nask musa\nask tetteh\nask pokua"
+// On that day, these prove that the stray is number 2, Dede's. They leave no room for Vida's yam.
+const questions: List<Str> = ["ask esi", "ask kojo", "ask musa", "ask tetteh", "ask pokua"]
 
-// Plays the easy level's first day, and returns all that's printed as one line.
-fn transcript(input: Str) -> Text {
-  outcome = run_command("--level easy --day 1", input: input)
-  expect outcome.exit_code == 0 and outcome.stderr == ""
-  unwrapped(outcome.stdout)
-}
-
-fn expect_ending(input: Str, verdict: Str) {
-  printed = transcript(input)
+fn expect_ending(lines: [Str], verdict: Str) {
+  printed = unwrapped(replies(easy_day, lines).join("\n"))
   expect printed.contains(verdict)
   expect printed.count("<-- THE STRAY") == 1
 }
 
 test "every way to end reveals the stack" with scenarios {
   with_tool(() => {
-    expect_ending("{questions}\nname 2 D\n", "invoice. PROVED.")
-    expect_ending("name 2 D\n", "RIGHT, BUT NOT PROVED.")
-    expect_ending("name 2 C\n", "RIGHT YAM, WRONG OWNER.")
-    expect_ending("name 3 D\n", "WRONG.")
-    expect_ending("{questions}\nask vida\ninsist\n", "DROPPED.")
-    expect_ending("quit\n", "THE LORRY HAS LEFT.")
-    expect_ending("", "THE LORRY HAS LEFT.")
+    expect_ending(questions + ["name 2 D"], "invoice. PROVED.")
+    expect_ending(["name 2 D"], "RIGHT, BUT NOT PROVED.")
+    expect_ending(["name 2 C"], "RIGHT YAM, WRONG OWNER.")
+    expect_ending(["name 3 D"], "WRONG.")
+    expect_ending(questions + ["ask vida", "insist"], "DROPPED.")
+    expect_ending(["quit"], "THE LORRY HAS LEFT.")
+    expect_ending([], "THE LORRY HAS LEFT.")
+  })
+}
+
+test "the last line is read alike with a line break and without one" with scenarios {
+  with_tool(() => {
+    line = each("hint", "name 2 D")
+    expect replies(easy_day, ["{line}\n"]) == replies(easy_day, [line])
   })
 }
 
 test "a warning, a slip or a repeated question doesn't spoil a win" with scenarios {
   with_tool(() => {
-    printed = transcript("insist\n{questions}\nask vida\nesi\nname 9 z\nhelp\nnotebook\nname 2 D")
-    expect printed.contains("Nobody is arguing with you.")
-    expect printed.contains("type insist.")
-    expect printed.contains("has told you once")
-    expect printed.contains("Pick one of those numbers.")
-    expect printed.contains("invoice. PROVED.")
+    lines = ["insist"] + questions + ["ask vida", "esi", "name 9 z", "help", "notebook", "name 2 D"]
+    told = replies(easy_day, lines).map(reply => unwrapped(reply))
+    expect told[1] == "Nobody is arguing with you."
+    expect told[7].ends_with("type insist.")
+    expect told[8].contains("has told you once")
+    expect told[9].ends_with("Pick one of those numbers.")
+    expect told[12].contains("invoice. PROVED.")
   })
 }
 
 test "a hint knows when the clues are enough" with scenarios {
   with_tool(() => {
-    expect transcript("hint\n").contains("Your instinct says")
-    expect transcript("{questions}\nhint\n").contains("You've heard enough.")
+    expect replies(easy_day, ["hint"])[1].contains("Your instinct says")
+    expect replies(easy_day, questions + ["hint"])[6].starts_with("You've heard enough.")
   })
 }
 
@@ -74,43 +75,38 @@ test "a wrong option is refused" with scenarios {
   })
 }
 
-// Returns the opening, and then the reply to each move. The moves have commas between them.
-fn replies(options: Str, moves: Str) -> List<Text> {
-  outcome = run_command(options, input: moves.replace(", ", "\n"))
-  expect outcome.exit_code == 0 and outcome.stderr == ""
-  outcome.stdout.split_text(screens.prompt).map(reply => "{reply.trim()}")
-}
-
-const day_12 = "--level usual --day 12"
+const usual_day = "--level usual --day 12"
 
 test "a sore day is the ordinary one with its own heading, opening, limit and last line"
     with scenarios {
   with_tool(() => {
-    [opening, ending] = replies("{day_12} --sore 3", "quit") else panic("one move")
+    [opening, ending] = replies("{usual_day} --sore 3", ["quit"]) else panic("one move")
     excuse = section(opening, "Yesterday")
     expect unwrapped(excuse).ends_with("it's sore, and you put the damage at exactly 3 kg.")
     expect opening.replace("{excuse}\n\n", "")
-      == replies(day_12, "quit")[0]
+      == replies(usual_day, ["quit"])[0]
         .replace("Day 12, level usual", "Day 12, level usual, sore by 3 kg")
         .replace("You can carry 14 kg more.", "You can carry 11 kg more.")
     expect opening.lines()[1] == "Day 12, level usual, sore by 3 kg"
     expect opening.contains("You can carry 11 kg more.")
     expect revealed_stack(ending).join("-") == "H-M-A-C-F"
-    expect ending.lines().last() == "To carry this load again, pass {day_12} --sore 3"
+    expect ending.lines().last() == "To carry this load again, pass {usual_day} --sore 3"
   })
 }
 
 test "an ordinary day never mentions a sore neck" with scenarios {
   with_tool(() => {
-    expect not replies(day_12, "help, ask vida, hint, quit").any(reply => reply.contains("sore"))
+    printed = replies(usual_day, ["help", "ask vida", "hint", "quit"])
+    expect not printed.any(reply => reply.contains("sore"))
   })
 }
 
 test "a sore neck hears the same clues, and can use its last kilo" with scenarios {
   with_tool(() => {
-    moves = "ask vida, ask tetteh, ask kojo, ask pokua, name 3 A"
-    sore = replies("{day_12} --sore 2", moves)
-    expect section(sore[4], "YOU'VE HEARD") == section(replies(day_12, moves)[4], "YOU'VE HEARD")
+    moves = ["ask vida", "ask tetteh", "ask kojo", "ask pokua", "name 3 A"]
+    sore = replies("{usual_day} --sore 2", moves)
+    ordinary = replies(usual_day, moves)
+    expect section(sore[4], "YOU'VE HEARD") == section(ordinary[4], "YOU'VE HEARD")
     expect sore[4].contains("WARNING: 0 kg to spare. Any yam on offer would bring the stack down.")
     expect unwrapped(sore[5]).contains("invoice. PROVED.")
   })
@@ -118,10 +114,9 @@ test "a sore neck hears the same clues, and can use its last kilo" with scenario
 
 test "a sore neck is warned, and drops the load, at the lower limit" with scenarios {
   with_tool(() => {
-    [_, _, _, look, warning, ending] = replies(
-      "{day_12} --sore 3",
-      "ask vida, ask tetteh, ask kojo, ask pokua, insist",
-    ) else panic("five moves")
+    moves = ["ask vida", "ask tetteh", "ask kojo", "ask pokua", "insist"]
+    [_, _, _, look, warning, ending] =
+      replies("{usual_day} --sore 3", moves) else panic("five moves")
     expect look.contains("WARNING: 2 kg to spare. You can afford only one more question.")
     too_heavy = look.lines().filter(row => row.ends_with("TOO HEAVY"))
     expect too_heavy.map(row => "{row.cut(' ').0}") == ["Yaw", "Pokua"]
@@ -132,9 +127,9 @@ test "a sore neck is warned, and drops the load, at the lower limit" with scenar
 
 test "a hint and the ending's advice go by the lower limit" with scenarios {
   with_tool(() => {
-    moves = "ask vida, ask tetteh, hint, quit"
-    sore = replies("{day_12} --sore 5", moves).map(reply => unwrapped(reply))
-    ordinary = replies(day_12, moves).map(reply => unwrapped(reply))
+    moves = ["ask vida", "ask tetteh", "hint", "quit"]
+    sore = replies("{usual_day} --sore 5", moves).map(reply => unwrapped(reply))
+    ordinary = replies(usual_day, moves).map(reply => unwrapped(reply))
     expect sore[2].contains("WARNING: 2 kg to spare.")
     expect sore[3].contains("no questions that you can afford will settle it")
     expect ordinary[3].contains("Your instinct says")
@@ -145,7 +140,7 @@ test "a hint and the ending's advice go by the lower limit" with scenarios {
 
 test "the sorest neck can prove an easy day" with scenarios {
   with_tool(() => {
-    sore = replies("--level easy --day 4 --sore 6", "ask esi, ask kojo, hint, name 1 A")
+    sore = replies("--level easy --day 4 --sore 6", ["ask esi", "ask kojo", "hint", "name 1 A"])
     expect sore[0].contains("You can carry 6 kg more.")
     expect sore[2].contains("WARNING: 2 kg to spare.")
     expect sore[3].starts_with("You've heard enough.")
@@ -157,13 +152,13 @@ test "hints lead the sorest neck to a proof of a hard day" with scenarios {
   set_time_limit(120s)
   with_tool(() => {
     options = "--sore 6 --level hard --day 15"
-    var moves = ""
+    var moves = List<Text>()
     for turn in 1..=3 {
-      hint = replies(options, "{moves}hint")[turn]
-      moves += "ask {hint.cut_text("instinct says ").1 else panic("no name in {hint}")}, "
+      hint = replies(options, moves + ["hint"])[turn]
+      moves.push("ask {hint.cut_text("instinct says ").1 else panic("no name in {hint}")}")
     }
 
-    sore = replies(options, "{moves}hint, name 4 H")
+    sore = replies(options, moves + ["hint", "name 4 H"])
     expect sore[0].contains("You can carry 10 kg more.")
     expect sore[4].starts_with("You've heard enough.")
     expect unwrapped(sore[5]).contains("invoice. PROVED.")
@@ -185,15 +180,16 @@ test "a sore neck takes only a whole number from 1 to 6" with scenarios {
 test "a sore neck that would leave the day no proof is refused" with scenarios {
   with_tool(() => {
     expect_sore_refused("--level easy --day 7 --sore 6")
-    expect replies("--level easy --day 7 --sore 5", "quit")[0].contains("You can carry 7 kg more.")
+    opening = replies("--level easy --day 7 --sore 5", ["quit"])[0]
+    expect opening.contains("You can carry 7 kg more.")
   })
 }
 
 test "a sore day that's chosen at random can be played again" with scenarios {
   with_tool(() => {
-    first = replies("--level easy --sore 6", "quit")
+    first = replies("--level easy --sore 6", ["quit"])
     expect first[0].contains("You can carry 6 kg more.")
     options = first[1].cut_text("again, pass ").1 else panic("no options")
-    expect replies(options, "quit") == first
+    expect replies(options, ["quit"]) == first
   })
 }
