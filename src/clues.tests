@@ -1,4 +1,4 @@
-import ./plain_english
+import ./models/plain_english
 import ./screens
 
 type Stack = List<Yam> where it.size <= 14

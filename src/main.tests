@@ -2,7 +2,7 @@
 import server/scenarios { run_command }
 import ./helpers/command_line { replies, with_tool }
 import ./helpers/printed { section, unwrapped }
-import ./referee { revealed_stack }
+import ./models/referee { revealed_stack }
 
 const easy_day = "--level easy --day 1"
 

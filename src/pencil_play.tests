@@ -4,10 +4,10 @@ import ./dealer { Level }
 import ./games { Game }
 import ./helpers/playing { Day }
 import ./helpers/printed { expect_tidy }
-import ./paper { Paper }
+import ./models/paper_grid { Paper }
 import ./play { respond }
 import ./puzzles { Puzzle }
-import ./referee
+import ./models/referee
 
 // Random crossings are nearly always hasty, so `deduce` rubs a row out and fills it in soundly.
 type Move = ask | pencil | rub | deduce | suppose | crossed_call

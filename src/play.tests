@@ -4,10 +4,10 @@ import ./dealer { Level }
 import ./deduction { Answer }
 import ./helpers/playing { Day, after }
 import ./helpers/printed { expect_tidy, unwrapped }
-import ./inquest { Finish }
+import ./models/ending_review { Finish }
 import ./plates
 import ./puzzles { Puzzle, Soreness }
-import ./referee
+import ./models/referee
 
 type Visits = List<Keeper> where it.size <= 10
 
@@ -41,7 +41,7 @@ fn play_out(puzzle: Puzzle, visits: [Keeper], plan: Plan, choice: Size) {
 
   expect game.ending is not none
   expect_tidy(ending)
-  inquest.expect_fair_ending(market, notes, finish, ending)
+  ending_review.expect_fair_ending(market, notes, finish, ending)
 
   // The reasoning has been checked, so the last hint has to agree with it.
   told = unwrapped(ending)
@@ -120,7 +120,7 @@ fn expect_proof_by_hints(puzzle: Puzzle) {
   [call] = notes.open_calls() else panic("there's no proof")
   ending = respond(edit game, "name {call}")
   expect unwrapped(ending).contains("invoice. PROVED.")
-  inquest.expect_fair_ending(market, notes, :call(call), ending)
+  ending_review.expect_fair_ending(market, notes, :call(call), ending)
 }
 
 test "following the hints always gives the referee a proof" {

@@ -1,6 +1,6 @@
 // The referee's check of an ending's reasoning. Each finding has to follow from the notebook and
 // the clues quoted so far, and a sentence that it can't read is a failure.
-import ./helpers/printed { paragraphs }
+import ../helpers/printed { paragraphs }
 import ./plain_english
 import ./referee { Offer, Referee, Remark, numbers_in }
 

@@ -1,6 +1,6 @@
 // A player who knows only what the game has printed, and solves it by trying every load. It calls
 // none of the game's code.
-import ./helpers/printed { unwrapped }
+import ../helpers/printed { unwrapped }
 import ./plain_english
 
 // `on_top` is the gifts that the stallholder saw, from the bottom up.

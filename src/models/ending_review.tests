@@ -1,6 +1,6 @@
 // The referee's check of an ending: what happened, what the stack was, and who could have known.
 // Like the referee, it calls none of the game's code.
-import ./helpers/printed { unwrapped }
+import ../helpers/printed { unwrapped }
 import ./reasoning_review { Review }
 import ./referee { Referee }
 
