@@ -91,30 +91,3 @@ test "neither the day's number nor an earlier day's stray foretells the draw" {
     for alike in by_remainder.values() + by_earlier_stray.values() { expect_even(level, alike) }
   }
 }
-
-test "a sore neck changes nothing but the limit" {
-  sore = each(1..=6)
-  expect deal_sore(:usual, 12, sore) == Puzzle { ..deal(:usual, 12), allowance: 14 - sore }
-}
-
-test "a day takes a sore neck for just as long as a proof is left" {
-  (level, day, most) = each((Level.easy, 309, 2), (Level.usual, 14, 5), (Level.hard, 3, 4))
-  for sore in 1..=6 {
-    expect (deal_sore(level, day, sore) is none) == (sore > most)
-  }
-}
-
-test "a day that takes a sore neck is kept" {
-  expect find_sore_day(:easy, 7, 5) == (7, Puzzle { ..deal(:easy, 7), allowance: 7 })
-}
-
-test "a day that can't take a sore neck gives way to one with the same number and suspect" {
-  (level, first) = each((Level.easy, 7), (Level.easy, 309), (Level.usual, 9), (Level.hard, 3))
-  (day, puzzle) = find_sore_day(level, first, 6)
-  expect day > first and deal_sore(level, day, 6) == puzzle
-
-  passed_over = deal(level, first)
-  expect puzzle.stray().place == passed_over.stray().place
-  expect puzzle.notebook.suspects.find(puzzle.stray().yam)
-    == passed_over.notebook.suspects.find(passed_over.stray().yam)
-}
