@@ -1,4 +1,6 @@
+import ./dealer { Level }
 import ./helpers/samples
+import ./plates
 
 fn read(line: Str) -> Command { parse(line, samples.puzzle().notebook) }
 
@@ -69,4 +71,18 @@ test "a supposed load is accepted just when the notebook allows it" {
   load = List.filled_by(each(1..=4), _ => each(notebook.yams()))
   command: Command? = read("suppose {load.map(yam => yam.letter()).join("-")}") catch _ { none }
   expect command == if notebook.possible_loads().has(load) { :suppose(load) } else { none }
+}
+
+test "a call can use either word of a plate's heading, just as it's printed" {
+  notebook = dealer.deal(each(Level.all), 1).notebook
+  for yam in notebook.yams() {
+    for word in plates.draw([yam]).lines()[0].words() {
+      line = "name 1 {word}"
+      if notebook.waybill.has(yam) {
+        expect parse(line, notebook) fails :on_waybill
+      } else {
+        expect parse(line, notebook) == :call(Answer { place: 1, yam })
+      }
+    }
+  }
 }

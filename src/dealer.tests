@@ -1,3 +1,5 @@
+import ./helpers/playing { after }
+import ./helpers/samples { day_12 }
 import ./puzzles
 
 test "a load is the waybill's yams and one stray, and no gift is a stray" {
@@ -90,4 +92,15 @@ test "neither the day's number nor an earlier day's stray foretells the draw" {
 
     for alike in by_remainder.values() + by_earlier_stray.values() { expect_even(level, alike) }
   }
+}
+
+test "day 12 keeps its puzzle" {
+  expect day_12.load == [:hawa, :mansa, :akosua, :comfort, :fuseini]
+  game = after(day_12, ["vida", "tetteh", "kojo", "pokua"])
+  expect game.heard().map(heard => heard.clue.sentence()) == [
+    "The highest forked one is number 4.",
+    "Exactly 4 in the whole stack are blunt.",
+    "Exactly 3 of the bottom three are bristled.",
+    "No muddy one touches a forked one.",
+  ]
 }

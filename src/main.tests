@@ -1,4 +1,4 @@
-// These tests run the real main on a simulated machine.
+// The options, and whole runs of the real main. The tests of --sore are in sore_neck.tests.
 import server/scenarios { run_command }
 import ./helpers/command_line { replies, with_tool }
 import ./helpers/printed { unwrapped }

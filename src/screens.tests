@@ -1,6 +1,8 @@
+import ./dealer { Level }
 import ./helpers/playing { after }
-import ./helpers/printed { unwrapped }
-import ./puzzles { Puzzle }
+import ./helpers/printed { expect_tidy, unwrapped }
+import ./helpers/refereed { read_notes }
+import ./play { begin, respond }
 import ./helpers/samples { puzzle }
 
 test "a look shows the stack, the clues, and what each question would cost" {
@@ -34,11 +36,6 @@ test "the warnings come before the limit" {
     == "WARNING: 0 kg to spare. Any yam on offer would bring the stack down."
 }
 
-test "until someone is asked, every load looks the same" {
-  game = Game(Puzzle { ..puzzle(), load: each(puzzle().notebook.possible_loads()) })
-  expect look(game) == look(after(puzzle(), [])) and notebook(game) == notebook(after(puzzle(), []))
-}
-
 test "the help says which yam touches the bottom" {
   expect help.contains(`"Touches the bottom" is about number 1 alone`)
 }
@@ -59,4 +56,20 @@ test "the help shows suppose without a load" {
   expect help.lines()
     .has("suppose LETTERS     Try a starting load, from the bottom up, on the clues.")
   expect not help.contains("H M A C F")
+}
+
+test "the help and the notebook fit the terminal" {
+  var game = Game(dealer.deal(:hard, 1))
+  expect_tidy(respond(edit game, each("help", "notebook", "hint", "name 1 z", "quit")))
+}
+
+test "the opening and the notebook tell of the same yams as the key" {
+  var game = Game(dealer.deal(each(Level.all), each(1..=3)))
+  notes = read_notes(edit game)
+  shown = respond(edit game, "notebook")
+  notes.expect_same_plates(shown)
+  expect begin(game).contains(shown)
+  opening = unwrapped(begin(game))
+  expect opening.contains("The waybill says {notes.waybill.size} yams.")
+  expect opening.contains("which is never wrong, says {notes.load_height()}.")
 }

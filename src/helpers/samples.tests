@@ -2,6 +2,7 @@
 import ../dealer
 import ../deduction { Notebook }
 import ../puzzles { Puzzle, Stall }
+import ../yams { Yam }
 
 pub const esi = Stall { keeper: :esi, look: :bottom(:bristled), gift: :baffour, weight: 2 }
 pub const yaw = Stall { keeper: :yaw, look: :place(3, :earth), gift: :baffour, weight: 3 }
@@ -32,3 +33,25 @@ pub const whole_grid = """
   2  C F H M  A B G
   1  C F H M  A B G
   """
+
+// The letters run from the bottom up, as in "J-K-B-H".
+pub fn stack(letters: Str) -> List<Yam> {
+  letters.split('-').map(letter => {
+    Yam.all.first_where(yam => yam.letter() == letter) else panic("no plate {letter}")
+  })
+}
+
+// A market that the owner worked out by hand, around any load of B, H, J and one suspect.
+pub fn worked_puzzle(load: Str) -> Puzzle {
+  Puzzle {
+    notebook: Notebook { waybill: stack("B-H-J"), suspects: stack("G-K-M") },
+    load: stack(load),
+    stalls: [
+      Stall { keeper: :pokua, look: :touching(:muddy, :forked), gift: :joojo, weight: 2 },
+      Stall { keeper: :vida, look: :highest(:forked), gift: :baffour, weight: 4 },
+      Stall { keeper: :serwaa, look: :beneath(:muddy, :forked), gift: :baffour, weight: 4 },
+      Stall { keeper: :kojo, look: :low_count(:bristled), gift: :hawa, weight: 2 },
+    ],
+    allowance: 12,
+  }
+}

@@ -1,19 +1,8 @@
-// The owner's cases for the pencil, played a line at a time.
+// The pencil's four commands, and what the grid does to a call and an ending, in worked cases.
 import ./helpers/playing { after, grid_row, refusal, reply }
 import ./helpers/printed { paragraphs }
 import ./helpers/samples { day_12, whole_grid }
 import ./play { respond }
-
-test "day 12 keeps its puzzle" {
-  expect day_12.load == [:hawa, :mansa, :akosua, :comfort, :fuseini]
-  game = after(day_12, ["vida", "tetteh", "kojo", "pokua"])
-  expect game.heard().map(heard => heard.clue.sentence()) == [
-    "The highest forked one is number 4.",
-    "Exactly 4 in the whole stack are blunt.",
-    "Exactly 3 of the bottom three are bristled.",
-    "No muddy one touches a forked one.",
-  ]
-}
 
 test "the grid has a row for each starting number, however many yams are added" {
   var game = after(day_12, ["vida", "tetteh"][..each(0..=2)])

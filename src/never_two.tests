@@ -1,31 +1,7 @@
-// Games that the owner worked out by hand, played a line at a time. Each gives its own load, so
-// none depends on what a day deals.
-import ./deduction { Notebook }
+// Serwaa's "never two", and what follows from it, in games that the owner worked out by hand.
 import ./helpers/playing { after, reply }
 import ./helpers/printed { paragraphs, unwrapped }
-import ./puzzles { Puzzle, Stall }
-import ./yams { Yam }
-
-// The letters run from the bottom up, as in "J-K-B-H".
-fn stack(letters: Str) -> List<Yam> {
-  letters.split('-').map(letter => {
-    Yam.all.first_where(yam => yam.letter() == letter) else panic("no plate {letter}")
-  })
-}
-
-fn worked_puzzle(load: Str) -> Puzzle {
-  Puzzle {
-    notebook: Notebook { waybill: stack("B-H-J"), suspects: stack("G-K-M") },
-    load: stack(load),
-    stalls: [
-      Stall { keeper: :pokua, look: :touching(:muddy, :forked), gift: :joojo, weight: 2 },
-      Stall { keeper: :vida, look: :highest(:forked), gift: :baffour, weight: 4 },
-      Stall { keeper: :serwaa, look: :beneath(:muddy, :forked), gift: :baffour, weight: 4 },
-      Stall { keeper: :kojo, look: :low_count(:bristled), gift: :hawa, weight: 2 },
-    ],
-    allowance: 12,
-  }
-}
+import ./helpers/samples { stack, worked_puzzle }
 
 fn last_clue(load: Str, questions: Str) -> Text {
   game = after(worked_puzzle(load), questions.words().list())
@@ -70,15 +46,4 @@ test "a call that never two rules out is traced to Serwaa" {
     own purse, and never make that mistake twice. WRONG.
     """)
   expect ending[2] == "Your call was already ruled out once Maame Serwaa had spoken."
-}
-
-test "the right number with the wrong owner has its own scene, and then ends as a wrong call" {
-  ending = reply(after(worked_puzzle("J-K-B-H"), all_four), "name 2 M")
-  [scene, revealed, judgment, reasoning, ..] = paragraphs(ending) else panic("a part is missing")
-  expect scene.contains("Mansa is sent for") and scene.contains("Kwame")
-  expect not scene.contains("unsorted")
-  expect scene.ends_with(" RIGHT YAM, WRONG OWNER.")
-  expect revealed.starts_with("THE STACK")
-  expect judgment == "Your call was already ruled out once Kojo had spoken."
-  expect reasoning == "THE REASONING Your clues were enough."
 }

@@ -81,7 +81,7 @@ fn Sitting.make(edit self, move: Move) {
   expect @say("check") == @paper.check()
 }
 
-fn play_out(puzzle: Puzzle, seed: Int) {
+fn expect_same_as_model(puzzle: Puzzle, seed: Int) {
   var game = Game(puzzle)
   paper = Paper(referee.read(respond(edit game, "look")))
   var sitting = Sitting { game, paper, rng: random.new(seed) }
@@ -99,11 +99,11 @@ fn play_out(puzzle: Puzzle, seed: Int) {
 
 test "the pencil agrees with the slow model, and tells nothing of the load" (day: Day, seed: u16) {
   set_time_limit(120s)
-  play_out(dealer.deal(:easy, day), seed)
+  expect_same_as_model(dealer.deal(:easy, day), seed)
 }
 
 test "the pencil agrees with the slow model on the taller loads too" {
   set_time_limit(120s)
   day = each(1..=3)
-  play_out(dealer.deal(each(Level.usual, Level.hard), day), day)
+  expect_same_as_model(dealer.deal(each(Level.usual, Level.hard), day), day)
 }

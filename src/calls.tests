@@ -1,0 +1,16 @@
+// Naming the stray. What the grid does to a call is in pencil.tests.
+import ./helpers/playing { after, reply }
+import ./helpers/printed { paragraphs }
+import ./helpers/samples { worked_puzzle }
+
+test "the right number with the wrong owner has its own scene, and then ends as a wrong call" {
+  game = after(worked_puzzle("J-K-B-H"), ["pokua", "vida", "serwaa", "kojo"])
+  ending = reply(game, "name 2 M")
+  [scene, revealed, judgment, reasoning, ..] = paragraphs(ending) else panic("a part is missing")
+  expect scene.contains("Mansa is sent for") and scene.contains("Kwame")
+  expect not scene.contains("unsorted")
+  expect scene.ends_with(" RIGHT YAM, WRONG OWNER.")
+  expect revealed.starts_with("THE STACK")
+  expect judgment == "Your call was already ruled out once Kojo had spoken."
+  expect reasoning == "THE REASONING Your clues were enough."
+}
