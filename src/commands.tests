@@ -1,4 +1,5 @@
 import ./dealer { Level }
+import ./helpers/playing { after, refusal, reply }
 import ./helpers/samples
 import ./plates
 
@@ -85,4 +86,15 @@ test "a call can use either word of a plate's heading, just as it's printed" {
       }
     }
   }
+}
+
+test "l, n, h and exit stand for their commands, and q for none" {
+  game = after(samples.day_12, [])
+  for (short, full) in [("l", "look"), ("n", "notebook"), ("h", "help")] {
+    expect reply(game, full) == reply(game, short)
+  }
+
+  expect refusal(game, "q")
+    == "The market is loud, and that got lost. Type help for what you can do."
+  expect reply(game, "exit") == reply(game, "quit")
 }

@@ -26,7 +26,15 @@ test "every way to end reveals the stack" with scenarios {
   })
 }
 
-test "the last line is read alike with a line break and without one" with scenarios {
+test "a line after the ending gets no reply, and the last line gives the options" with scenarios {
+  with_tool(() => {
+    printed = replies("--day 12", ["quit", "look"])
+    expect printed.size == 2 and printed == replies("--day 12", ["quit"])
+    expect printed[1].lines().last() == "To carry this load again, pass --level usual --day 12"
+  })
+}
+
+test "the input needn't end with a line break" with scenarios {
   with_tool(() => {
     line = each("hint", "name 2 D")
     expect replies(easy_day, ["{line}\n"]) == replies(easy_day, [line])
@@ -71,5 +79,15 @@ test "a wrong option is refused" with scenarios {
   with_tool(() => {
     expect run_command("--level steep").exit_code == 2
     expect run_command("--day monday").exit_code == 2
+  })
+}
+
+test "--help lists the options, and starts no game" with scenarios {
+  with_tool(() => {
+    outcome = run_command("--help")
+    expect outcome.exit_code == 0 and outcome.stderr == ""
+    expect ["--level", "--day", "--sore"].all(option => outcome.stdout.contains(option))
+    expect not outcome.stdout.contains("THE YAM OVERHEAD")
+    expect not outcome.stdout.contains(screens.prompt)
   })
 }

@@ -42,6 +42,15 @@ test "a bad pencil line says what's wrong, and changes nothing" {
   expect refusal(game, each("pencil 3 forked red", "pencil 3 forked H")).contains("one field mark")
 }
 
+test "a pencil line with several mistakes is told of just one" {
+  game = after(day_12, [])
+  expect refusal(game, "pencil 9 K not").starts_with("The grid only has the numbers")
+  expect refusal(game, "pencil 3 K not").starts_with(`A "not" only goes in a pencil line`)
+  expect refusal(game, "pencil 3 red 4").starts_with(`Give either numbers or "all"`)
+  expect refusal(game, "pencil 3 K red").starts_with("Give either plates or one field mark")
+  expect reply(game, "pencil") == whole_grid
+}
+
 test "rub restores a row, or just the plates that it's given" {
   expect grid_row(after(day_12, ["pencil 3 G", "rub 3 H"]), 3) == "3  . . H .  . . G"
   expect grid_row(after(day_12, ["pencil 3 G", "rub 3 sandy"]), 3) == "3  C F . M  . . G"
@@ -139,6 +148,14 @@ test "a bad suppose line says what's wrong, and changes nothing" {
   expect refusal(game, each("suppose H H A C F", "suppose H M A C F H H")).contains("a plate twice")
   expect refusal(game, each("suppose H M A G F", "suppose H M C F")).contains("exactly one suspect")
   expect refusal(game, each("suppose H M K C F", "suppose H M red C F")).contains("no plate in")
+}
+
+test "a suppose line with several mistakes is told of just one" {
+  game = after(day_12, [])
+  expect refusal(game, "suppose H H K").starts_with("One of those is no plate in your notebook.")
+  expect refusal(game, "suppose H H C F")
+    .starts_with("You set out with exactly one suspect's plate")
+  expect refusal(game, "suppose H H A").starts_with("That has a plate twice.")
 }
 
 const all_four: List<Str> = ["vida", "tetteh", "kojo", "pokua"]

@@ -1,5 +1,6 @@
-import ./helpers/printed { unwrapped }
-import ./helpers/samples { esi, puzzle, tetteh, yaw }
+import ./helpers/playing { after, reply }
+import ./helpers/printed { paragraphs, unwrapped }
+import ./helpers/samples { day_12, esi, puzzle, tetteh, yaw }
 
 test "a proof is explained with the player's own clues, the most telling first" {
   expect explain(puzzle(), [tetteh, yaw]) == """
@@ -50,4 +51,17 @@ test "two clues can rule out a call that fits each of them" {
   expect judge_wrong_call(market, [each(second, third)], called).starts_with("Your call fit")
   expect judge_wrong_call(market, [second, third], called).contains("once Teacher Tetteh had")
   expect judge_wrong_call(market, [third, second], called).contains("once Yaw had")
+}
+
+test "a player who asked nobody is shown the shortest route, with its most telling clue first" {
+  parts = paragraphs(reply(after(day_12, []), "quit"))
+  [_, _, preface, first, second, third, _] = parts else panic("not three steps")
+  expect preface == unwrapped("""
+    THE REASONING
+    Your clues allowed 15 different answers. Going to just Esi, then Kojo, then Pokua would have
+    settled it, for 7 kg.
+    """)
+  expect first.starts_with("1. Kojo") and first.contains("leaves 12 of 360 ways to stack the load")
+  expect second.starts_with("2. Pokua") and second.contains("leaves 3 of 12 ways to stack the load")
+  expect third.starts_with("3. Esi") and third.contains("leaves 2 of 3 ways to stack the load")
 }

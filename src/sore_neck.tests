@@ -54,6 +54,15 @@ test "a sore day is the ordinary one with its own heading, opening, limit and la
   })
 }
 
+test "the options may come in any order, and a day may be negative" with scenarios {
+  with_tool(() => {
+    [opening, ending] = replies("--sore 2 --day -5 --level easy", []) else panic("one prompt")
+    expect opening.lines()[1] == "Day -5, level easy, sore by 2 kg"
+    expect opening.contains("You can carry 10 kg more.")
+    expect ending.lines().last() == "To carry this load again, pass --level easy --day -5 --sore 2"
+  })
+}
+
 test "an ordinary day never mentions a sore neck" with scenarios {
   with_tool(() => {
     printed = replies(usual_day, ["help", "ask vida", "hint", "quit"])
