@@ -7,11 +7,16 @@ import ./yams { Yam }
 
 pub type Ending = proved | guessed | wrong(Answer) | dropped(Stall) | gave_up
 
-pub type Reply = told | too_heavy | already_asked
-
 pub type Hint = heard_enough | ask(Stall) | out_of_reach
 
-pub data EmptyRows { places: List<Place> }
+// A move that's refused fails with one of these. It changes nothing, except that a refused question
+// still makes or withdraws the offer to insist.
+pub type Refusal =
+  | already_asked(Stall)
+  | too_heavy(Stall)
+  | no_warning
+  | crossed_out(Answer)
+  | empty_rows(List<Place>)
 
 // `warned_about` is the stall whose yam the porter has just been told she can't carry.
 pub type Game {
@@ -95,41 +100,43 @@ pub fn Game.revealed(self) -> Puzzle {
   @puzzle
 }
 
-pub fn Game.ask(edit self, stall: Stall) -> Reply {
+pub fn Game.ask(edit self, stall: Stall) {
   require @ending is none
   require @stalls().has(stall)
   proved require @stalls().has(stall)
   claim @ending is none
-  claim (result is :told)
-    == (not (old @asked).has(stall) and stall.weight <= (old self).spare_kilos())
-  claim @asked == if result is :told { old @asked + [stall] } else { old @asked }
-  claim @warned_about == if result is :too_heavy { stall } else { none }
-  claim (result is :already_asked) == (old @asked).has(stall)
+  spec is_new = not (old @asked).has(stall)
+  claim succeeds == (is_new and stall.weight <= (old self).spare_kilos())
+  claim (fails Refusal.too_heavy(_)) == (is_new and stall.weight > (old self).spare_kilos())
+  claim (fails Refusal.already_asked(_)) == not is_new
+  claim @asked == if succeeds { old @asked + [stall] } else { old @asked }
+  claim @warned_about == if fails Refusal.too_heavy(_) { stall } else { none }
   claim identical(@grid, old @grid)
 
   @warned_about = none
-  if @asked.has(stall) { return :already_asked }
+  if @asked.has(stall) { fail Refusal.already_asked(stall) }
   if not @can_afford(stall) {
     @warned_about = stall
-    return :too_heavy
+    fail Refusal.too_heavy(stall)
   }
 
   @asked.push(stall)
-  :told
 }
 
-// Takes the yam that she was just warned about, and does nothing if there was no warning.
+// Takes the yam that she was just warned about.
 pub fn Game.insist(edit self) {
   require @ending is none
   claim @ending == if @warned_about is some(stall) { :dropped(stall) } else { none }
+  claim fails == (@warned_about is none)
 
-  if @warned_about is some(stall) { @ending = :dropped(stall) }
+  stall = @warned_about else fail Refusal.no_warning
+  @ending = :dropped(stall)
 }
 
-// Does nothing if she has crossed this answer out.
 pub fn Game.call(edit self, answer: Answer) {
   require @ending is none
   spec is_taken = not (old @grid).is_crossed(answer.place, answer.yam)
+  claim succeeds == is_taken
   claim if not is_taken { identical(self, old self) }
 
   // Otherwise she wins just when the yam at that place is that trader's, and isn't on the waybill.
@@ -154,7 +161,7 @@ pub fn Game.call(edit self, answer: Answer) {
 
   claim @asked == old @asked
 
-  if @grid.is_crossed(answer.place, answer.yam) { return }
+  if @grid.is_crossed(answer.place, answer.yam) { fail Refusal.crossed_out(answer) }
   @ending = if answer != @puzzle.stray() {
     :wrong(answer)
   } else if @puzzle.notebook.verdict(@heard()) == answer {
@@ -183,7 +190,7 @@ pub fn Game.cross_out(edit self, patch: Patch) {
   }
 
   places = @grid.rows_emptied_by(patch, @puzzle.notebook)
-  if not places.is_empty() { fail EmptyRows { places } }
+  if not places.is_empty() { fail Refusal.empty_rows(places) }
   @grid.cross_out(patch)
 }
 

@@ -22,24 +22,24 @@ test "half an answer is wrong" {
 
 test "each stallholder helps once, for one yam" {
   var game = Game(puzzle())
-  expect game.ask(esi) == :told
-  expect game.ask(esi) == :already_asked
+  expect game.ask(esi) succeeds
+  expect game.ask(esi) fails :already_asked(_)
   expect game.heard().size == 1 and game.spare_kilos() == 4
 }
 
 test "a yam that's too heavy brings a warning each time, and no clue" {
   var game = after(puzzle(), ["esi"])
-  expect game.ask(vida) == :too_heavy
-  expect game.ask(vida) == :too_heavy
+  expect game.ask(vida) fails :too_heavy(_)
+  expect game.ask(vida) fails :too_heavy(_)
   expect game.asked == [esi] and game.ending is none
   game.insist()
   expect game.ending == :dropped(vida)
 }
 
-test "insisting does nothing without a fresh warning" {
+test "insisting is refused without a fresh warning" {
   questions: List<Str> = each([], ["esi"], ["esi", "vida", "yaw"], ["esi", "vida", "esi"])
   var game = after(puzzle(), questions)
-  game.insist()
+  expect game.insist() fails :no_warning
   expect game.ending is none
 }
 

@@ -3,7 +3,6 @@ part secrecy
 
 import ./commands { Command }
 import ./games { Game }
-import ./grids { Patch }
 import ./keepers { Keeper }
 import ./layout { sections }
 import ./puzzles { Soreness, Stall }
@@ -29,44 +28,45 @@ pub fn respond(edit game: Game, line: Str) -> Text {
 }
 
 fn obey(edit game: Game, command: Command) -> Text {
+  carry_out(edit game, command) catch refusal { story.refusal(game, refusal) }
+}
+
+fn carry_out(edit game: Game, command: Command) -> Text {
   match command {
-    :look => return screens.look(game)
-    :notebook => return screens.notebook(game)
-    :help => return screens.help
-    :hint => return story.hint(game.hint())
-    :ask(keeper) => return ask(edit game, keeper)
-    :grid => return screens.grid(game)
-    :cross_out(patch) => return cross_out(edit game, patch)
-    :rub(patch) => return rub(edit game, patch)
-    :check => return story.check(game.check_grid())
-    :suppose(load) => return story.supposition(game, game.first_objection(load))
-    :insist => game.insist()
+    :look => screens.look(game)
+    :notebook => screens.notebook(game)
+    :help => screens.help
+    :hint => story.hint(game.hint())
+    :grid => screens.grid(game)
+    :check => story.check(game.check_grid())
+    :suppose(load) => story.supposition(game, game.first_objection(load))
+    :ask(keeper) => ask(edit game, keeper)
+    :cross_out(patch) => {
+      game.cross_out(patch)
+      screens.grid(game)
+    }
+    :rub(patch) => {
+      game.rub(patch)
+      screens.grid(game)
+    }
     :call(answer) => {
       game.call(answer)
-      if game.ending is none { return story.crossed_out(answer) }
+      story.ending(game)
     }
-    :quit => game.give_up()
+    :insist => {
+      game.insist()
+      story.ending(game)
+    }
+    :quit => {
+      game.give_up()
+      story.ending(game)
+    }
   }
-
-  if game.ending is some(how) { story.ending(game, how) } else { story.nothing_to_insist_on }
 }
 
 fn ask(edit game: Game, keeper: Keeper) -> Text {
   stall = game.stalls().first_where(stall => stall.keeper == keeper)
     else panic("every keeper is dealt a stall")
-  match game.ask(stall) {
-    :told => sections([story.visit(game, stall), screens.look(game)])
-    :too_heavy => story.warning(game, stall)
-    :already_asked => story.already_asked(stall)
-  }
-}
-
-fn cross_out(edit game: Game, patch: Patch) -> Text {
-  game.cross_out(patch) catch emptied { return story.empty_rows(emptied.places) }
-  screens.grid(game)
-}
-
-fn rub(edit game: Game, patch: Patch) -> Text {
-  game.rub(patch)
-  screens.grid(game)
+  game.ask(stall)
+  sections([story.visit(game, stall), screens.look(game)])
 }

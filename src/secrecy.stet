@@ -34,7 +34,9 @@ pub fn reply_hides_the_load(edit one: Game, edit other: Game, command: Command) 
   prove identical(one.warned_about, other.warned_about)
   prove one.looks_like(other)
   prove if command is not :ask(_) { reply == other_reply }
-  prove if command is :ask(_) { reply == other_reply }
+  prove if command is :ask(_) { reply == other_reply } by {
+    cases one.asked.size > (old one).asked.size
+  }
 
   proof_only(reply == other_reply and one.looks_like(other))
 }

@@ -2,7 +2,7 @@
 import ./banter
 import ./clues { Clue, Place }
 import ./deduction { Answer }
-import ./games { Ending, Game, Hint }
+import ./games { Ending, Game, Hint, Refusal }
 import ./grids { Check }
 import ./layout { dialogue, listed, paragraph, sections }
 import ./puzzles { Soreness, Stall }
@@ -52,11 +52,20 @@ pub fn visit(game: Game, stall: Stall) -> Text {
 
 fn quoted(clue: Clue) -> Text { "    \"{clue.sentence()}\"" }
 
-pub fn already_asked(stall: Stall) -> Text {
-  "{stall.keeper.title} has told you once, and you wrote it down. Type look to see."
+pub fn refusal(game: Game, reason: Refusal) -> Text {
+  match reason {
+    :already_asked(stall) =>
+      "{stall.keeper.title} has told you once, and you wrote it down. Type look to see."
+    :too_heavy(stall) => warning(game, stall)
+    :no_warning => "Nobody is arguing with you."
+    :crossed_out(Answer { place, yam }) =>
+      "You've crossed out {yam.letter()} at {place}. To make that call, rub it out first."
+    :empty_rows(places) =>
+      "That would leave no plate at {numbers(places)}, so nothing was crossed out."
+  }
 }
 
-pub fn warning(game: Game, stall: Stall) -> Text {
+fn warning(game: Game, stall: Stall) -> Text {
   paragraph("""
     WARNING: {stall.keeper.title}'s yam is {stall.weight} kg, and you have {game.spare_kilos()} kg
     to spare. You know your limit to the gram, and this would bring the whole stack down. You
@@ -73,16 +82,6 @@ pub fn hint(hint: Hint) -> Text {
       out what you can, and make your best call.
       """
   })
-}
-
-pub const nothing_to_insist_on = "Nobody is arguing with you."
-
-pub fn empty_rows(places: [Place]) -> Text {
-  "That would leave no plate at {numbers(places)}, so nothing was crossed out."
-}
-
-pub fn crossed_out(called: Answer) -> Text {
-  "You've crossed out {called.yam.letter()} at {called.place}. To make that call, rub it out first."
 }
 
 pub fn check(found: Check) -> Text {
@@ -102,9 +101,10 @@ pub fn supposition(game: Game, objection: Size?) -> Text {
 // As in "1, 2 and 4".
 fn numbers(places: [Place]) -> Text { listed(places.map(place => "{place}"), "and") }
 
-pub fn ending(game: Game, how: Ending) -> Text {
-  proved require game.ending == how
+pub fn ending(game: Game) -> Text {
+  proved require game.ending is not none
 
+  how = game.ending else panic("the game is over")
   puzzle = game.revealed()
   var parts: List<Text> = [paragraph(last_scene(how, puzzle.stray())), revealed_stack(game)]
   slips = game.grid.rows_against(puzzle.load)
