@@ -62,6 +62,12 @@ pub proof fn allowed_loads_have_one_stray(notebook: Notebook, load: [Yam]) {
   }
 }
 
+// The load fits the notebook and all the clues, so for all that the porter knows, it's on her head.
+// This is the claims' own statement, so it doesn't use `fitting` or `possible_loads`.
+pub spec fn fits_all(load: [Yam], notebook: Notebook, heard: [Testimony]) -> Bool {
+  notebook.allows(load) and heard.all(testimony => testimony.fits(load))
+}
+
 pub fn Notebook.find_stray(self, load: [Yam]) -> Answer? {
   claim (result is none) == load.all(yam => @waybill.has(yam))
   claim if @allows(load) { result is not none } by { allowed_loads_have_one_stray(self, load) }
@@ -79,12 +85,10 @@ pub fn Notebook.find_stray(self, load: [Yam]) -> Answer? {
 // Lists every load that the notebook allows and that fits all the testimony.
 pub fn Notebook.possible_loads(self, heard: [Testimony] = []) -> List<Load> {
   claim every load: Load {
-    if @allows(load) and heard.all(testimony => testimony.fits(load)) { result.has(load) }
+    if fits_all(load, self, heard) { result.has(load) }
   }
 
-  claim every load in result {
-    @allows(load) and heard.all(testimony => testimony.fits(load))
-  }
+  claim every load in result { fits_all(load, self, heard) }
 
   fitting(@stackings(@load_height()), heard)
 }
@@ -129,20 +133,16 @@ pub fn Notebook.verdict(self, heard: [Testimony]) -> Answer? {
   // No load that fits the testimony has any other stray.
   claim if result is some(answer) {
     every load: Load {
-      if @allows(load) and heard.all(testimony => testimony.fits(load)) {
-        @find_stray(load) == answer
-      }
+      if fits_all(load, self, heard) { @find_stray(load) == answer }
     }
   }
 
   // Without a verdict, whichever load fits, another that fits has a different stray.
   claim if result is none {
     every load: Load {
-      if @allows(load) and heard.all(testimony => testimony.fits(load)) {
+      if fits_all(load, self, heard) {
         any other: Load {
-          @allows(other)
-            and heard.all(testimony => testimony.fits(other))
-            and @find_stray(other) != @find_stray(load)
+          fits_all(other, self, heard) and @find_stray(other) != @find_stray(load)
         }
       }
     }

@@ -1,6 +1,6 @@
 // The rules of play. The puzzle is private here, so that no screen can show the stack too early.
 import ./clues { Place }
-import ./deduction { Answer, Load, Notebook, Testimony }
+import ./deduction { Answer, Load, Notebook, Testimony, fits_all }
 import ./grids { Check, Grid, Patch }
 import ./puzzles { Kilos, Puzzle, Stall }
 import ./yams { Yam }
@@ -150,9 +150,7 @@ pub fn Game.call(edit self, answer: Answer) {
   // It's proved just when it's the stray of every load that fits what she was told.
   claim (@ending is some(:proved))
     == (is_taken and every load: Load {
-      if @puzzle.notebook.allows(load) and @heard().all(testimony => testimony.fits(load)) {
-        @puzzle.notebook.find_stray(load) == answer
-      }
+      if fits_all(load, @puzzle.notebook, @heard()) { @puzzle.notebook.find_stray(load) == answer }
     })
 
   claim if is_taken {
@@ -209,7 +207,7 @@ pub fn Game.rub(edit self, patch: Patch) {
 pub fn Game.check_grid(self) -> Check {
   // It passes a grid just when no load that fits what she was told has a plate that's crossed out.
   claim (result is not :too_hasty(_)) == every load: Load {
-    if @puzzle.notebook.allows(load) and @heard().all(testimony => testimony.fits(load)) {
+    if fits_all(load, @puzzle.notebook, @heard()) {
       every index, yam in load { not @grid.is_crossed(index + 1, yam) }
     }
   }

@@ -1,6 +1,6 @@
 // The pencil grid in the notebook: which plates the porter has crossed out at each number.
 import ./clues { Place }
-import ./deduction { Load, Notebook, Testimony }
+import ./deduction { Load, Notebook, Testimony, fits_all }
 import ./yams { Yam }
 
 // Part of the grid: each of these plates, at each of these numbers.
@@ -76,9 +76,7 @@ pub fn Grid.rows_against(self, load: [Yam]) -> List<Place> {
 // No load that fits the notebook and all of the testimony has this plate at this number.
 pub spec fn is_ruled_out(notebook: Notebook, heard: [Testimony], place: Place, yam: Yam) -> Bool {
   every load: Load {
-    if notebook.allows(load) and heard.all(testimony => testimony.fits(load)) {
-      load.get(place - 1) != yam
-    }
+    if fits_all(load, notebook, heard) { load.get(place - 1) != yam }
   }
 }
 

@@ -1,6 +1,6 @@
 // Explains, once the game is over, how the clues lead to the stray.
 import ./clues { Place }
-import ./deduction { Answer, Load, Notebook, Testimony }
+import ./deduction { Answer, Load, Notebook, Testimony, fits_all }
 import ./keepers { Keeper }
 import ./layout { labeled, listed, paragraph, sections }
 import ./puzzles { Puzzle, Stall }
@@ -48,9 +48,7 @@ pub fn judge_wrong_call(puzzle: Puzzle, asked: [Stall], called: Answer) -> Text 
 // Some load that has this answer fits all of the testimony at once.
 spec fn could_be_right(notebook: Notebook, heard: [Testimony], answer: Answer) -> Bool {
   any load: Load {
-    notebook.allows(load)
-      and notebook.find_stray(load) == answer
-      and every testimony in heard { testimony.fits(load) }
+    fits_all(load, notebook, heard) and notebook.find_stray(load) == answer
   }
 }
 
@@ -102,8 +100,7 @@ spec fn is_argument(notebook: Notebook, taken: [Step]) -> Bool {
 // These are all the loads that the notebook and the quoted clues allow, and no others.
 spec fn leaves(notebook: Notebook, quoted: [Step], loads: [Load]) -> Bool {
   every load: Load {
-    loads.has(load)
-      == (notebook.allows(load) and every step in quoted { step.testimony.fits(load) })
+    loads.has(load) == fits_all(load, notebook, quoted.map(step => step.testimony))
   }
 }
 
