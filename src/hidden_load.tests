@@ -18,7 +18,7 @@ test "until someone is asked, every load looks the same" {
 
 // What's printed before the ending. A hint is left out, since its advice does depend on the load.
 fn printed_in_play(puzzle: Puzzle, visits: [Keeper]) -> List<Text> {
-  var game = Game(puzzle), printed: List<Text> = [begin(game)]
+  var game = Game(puzzle), printed: List<Text> = [begin(game, sore: none)]
   calls = puzzle.notebook.yams().map(yam => "name 9 {yam.name}")
     + puzzle.notebook.waybill.map(yam => "name 1 {yam.name}")
   for keeper in visits {

@@ -5,6 +5,7 @@ import ./dealer { Level }
 import ./games { Game }
 import ./play
 import ./puzzles { Puzzle, Soreness }
+import ./rounds { Round }
 import ./screens
 
 // A day that's chosen at random is short enough to tell a friend.
@@ -19,48 +20,52 @@ data Options {
 
 Options is cli.Cli { level as "--level", day as "--day N", sore as "--sore N" }
 
-// Returns the day and its puzzle, or none if the day that was asked for can't take the sore neck.
-fn choose_puzzle(options: Options) -> (Int, Puzzle)? {
+fn draw_day() -> Int { 1 + Random.below(random_days) }
+
+// Returns none if the day that was asked for can't take the sore neck.
+fn choose_round(options: Options) -> Round? {
   claim if options.day is none or options.sore is none { result is not none }
+  claim if result is some(round) { round.level == options.level and round.sore == options.sore }
 
   // It's the day that was asked for, if any, and only its limit differs, by just the sore kilos.
-  claim if result is some((chosen, puzzle))
-      and dealer.deal(options.level, chosen) returns ordinary {
-    (options.day is none or options.day == chosen)
-      and identical(puzzle, Puzzle { ..ordinary, allowance: puzzle.allowance })
-      and puzzle.allowance == ordinary.allowance - (options.sore else 0)
+  claim if result is some(round) and dealer.deal(options.level, round.day) returns ordinary {
+    (options.day is none or options.day == round.day)
+      and identical(round.puzzle, Puzzle { ..ordinary, allowance: round.puzzle.allowance })
+      and round.puzzle.allowance == ordinary.allowance - (options.sore else 0)
   }
 
   // With no day, it starts from one even draw, which has a number for each of days 1 to 99,999.
-  claim if options.day is none and result is some((chosen, _)) {
+  claim if options.day is none and result is some(round) {
     Random.below.calls.size == 1
       and any Random.below(count) returned drawn {
         count == 99_999
-          and chosen == match options.sore {
+          and round.day == match options.sore {
             none => drawn + 1
             some(sore) => dealer.find_sore_day(options.level, drawn + 1, sore).0
           }
       }
   }
 
-  day = options.day else (1 + Random.below(random_days))
-  sore = options.sore else return (day, dealer.deal(options.level, day))
-  if options.day is none { return dealer.find_sore_day(options.level, day, sore) }
-  (day, try dealer.deal_sore(options.level, day, sore))
-}
-
-fn run(level: Level, day: Int, sore: Soreness?, take puzzle: Puzzle) {
-  // No game starts unless it can be proved within its limit.
-  proved require puzzle.is_well_formed() and puzzle.has_proof()
-
-  var heading = "Day {day}, level {level.name}", replay = "--level {level.name} --day {day}"
-  if sore is some(kilos) {
-    heading += ", sore by {kilos} kg"
-    replay += " --sore {kilos}"
+  level = options.level
+  (day, puzzle) = match (options.day, options.sore) {
+    (some(named), none) => (named, dealer.deal(level, named))
+    (some(named), some(sore)) => (named, try dealer.deal_sore(level, named, sore))
+    (none, none) => {
+      drawn = draw_day()
+      (drawn, dealer.deal(level, drawn))
+    }
+    (none, some(sore)) => dealer.find_sore_day(level, draw_day(), sore)
   }
 
-  var game = Game(puzzle), input = io.stdin()
-  Console.print("THE YAM OVERHEAD\n{heading}\n\n{play.begin(game, sore)}")
+  Round { level, day, sore: options.sore, puzzle }
+}
+
+fn run(round: Round) {
+  // No game starts unless it can be proved within its limit.
+  proved require round.puzzle.is_well_formed() and round.puzzle.has_proof()
+
+  var game = Game(round.puzzle), input = io.stdin()
+  Console.print("{round.heading()}\n\n{play.begin(game, round.sore)}")
   while game.ending is none {
     Console.print("\n{screens.prompt}")
 
@@ -69,15 +74,15 @@ fn run(level: Level, day: Int, sore: Soreness?, take puzzle: Puzzle) {
     Console.print("\n{play.respond(edit game, line)}")
   }
 
-  Console.print("\nTo carry this load again, pass {replay}")
+  Console.print("\n{round.last_line()}")
 }
 
 fn main() -> u8 {
   options = cli.read<Options>("yam") catch e { return cli.report(e) }
-  (day, puzzle) = choose_puzzle(options) else return cli.report(
+  round = choose_round(options) else return cli.report(
     cli.invalid("yam", "--sore leaves this day no proof; try fewer kilos, or another day")
   )
 
-  run(options.level, day, options.sore, puzzle) catch e { return io.report(2, "yam: {e}") }
+  run(round) catch e { return io.report(2, "yam: {e}") }
   0
 }

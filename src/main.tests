@@ -71,7 +71,7 @@ test "the day that's chosen at random can be played again" with scenarios {
 test "the draw can choose any day from 1 to 99,999" {
   day = each(1, 2, 31_416, 50_000, 99_999)
   Random.below.answer_next(day - 1)
-  expect choose_puzzle(Options { level: :easy, day: none, sore: each(none, 1) })?.0 == day
+  expect choose_round(Options { level: :easy, day: none, sore: each(none, 1) })?.day == day
   expect Random.below.calls.map(call => call.args.n) == [99_999]
 }
 

@@ -9,7 +9,7 @@ import ./puzzles { Soreness, Stall }
 import ./screens
 import ./story
 
-pub fn begin(game: Game, sore: Soreness? = none) -> Text {
+pub fn begin(game: Game, sore: Soreness?) -> Text {
   sections([story.opening(game, sore), screens.notebook(game), story.advice, screens.look(game)])
 }
 

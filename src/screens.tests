@@ -68,8 +68,8 @@ test "the opening and the notebook tell of the same yams as the key" {
   notes = read_notes(edit game)
   shown = respond(edit game, "notebook")
   notes.expect_same_plates(shown)
-  expect begin(game).contains(shown)
-  opening = unwrapped(begin(game))
+  expect begin(game, sore: none).contains(shown)
+  opening = unwrapped(begin(game, sore: none))
   expect opening.contains("The waybill says {notes.waybill.size} yams.")
   expect opening.contains("which is never wrong, says {notes.load_height()}.")
 }

@@ -25,7 +25,7 @@ pub type Plan = open_call | wild_call | drop | quit
 // Goes to these stalls, ends the game as planned, and has the referee judge it all.
 pub fn play_out(puzzle: Puzzle, visits: [Keeper], plan: Plan, choice: Size) {
   var game = Game(puzzle)
-  expect_tidy(begin(game))
+  expect_tidy(begin(game, sore: none))
   market = read_notes(edit game)
   for keeper in visits { _ = visit(edit game, keeper) }
   finish = choose_finish(edit game, plan, choice)
