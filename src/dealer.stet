@@ -49,8 +49,6 @@ pub fn deal(level: Level, day: Int) -> Puzzle {
     if stall.look is :place(place, _) { place == drawn.watched }
   }
 
-  claim result.shortest_route() is some(route) and result.is_proved_by(route)
-
   // Whoever is asked first, some route that starts there is a proof.
   claim every first in result.stalls {
     any route: List<Stall> { route.first() == first and result.is_proof(route) }
@@ -173,7 +171,6 @@ fn is_fair(puzzle: Puzzle, level: Level) -> Bool {
 
   if puzzles.weight(puzzle.stalls) <= puzzle.allowance { return false }
   route = puzzle.shortest_route() else return false
-  if not puzzle.is_proved_by(route) { panic("the search returned a route that isn't a proof") }
   route.size >= level.questions
     and puzzle.stalls.all(first => puzzle.shortest_route([first]) is not none)
 }

@@ -1,4 +1,5 @@
 import ./helpers/playing { after }
+import ./helpers/routes { is_proved_by }
 import ./helpers/samples { day_12 }
 import ./puzzles
 
@@ -16,11 +17,10 @@ test "a load is the waybill's yams and one stray, and no gift is a stray" {
 test "after any first question a proof is in reach, but not by asking everyone" {
   puzzle = deal(each(Level.all), each(7..=12))
   expect puzzles.weight(puzzle.stalls) > puzzle.allowance
+  expect is_proved_by(puzzle, puzzle.shortest_route() else panic("no route"))
   for first in puzzle.stalls {
-    route = [first] + (puzzle.shortest_route([first]) else panic("no route"))
-    expect Set.of(route).size == route.size
-    expect puzzles.weight(route) <= puzzle.allowance
-    expect puzzle.notebook.verdict(puzzle.heard(route)) == puzzle.stray()
+    rest = puzzle.shortest_route([first]) else panic("no route")
+    expect is_proved_by(puzzle, [first] + rest)
   }
 }
 

@@ -59,13 +59,6 @@ pub fn Puzzle.heard(self, asked: [Stall]) -> List<Testimony> {
   List.filled_by(asked.size, turn => @testimony(asked[..turn], asked[turn]))
 }
 
-// Whether going to these stalls, once each and within the allowance, proves the real answer.
-pub fn Puzzle.is_proved_by(self, route: [Stall]) -> Bool {
-  route.all(stall => @stalls.has(stall) and route.count(other => other == stall) == 1)
-    and weight(route) <= @allowance
-    and @notebook.verdict(@heard(route)) == @stray()
-}
-
 // She can go to these stalls: they're in the market, none comes twice, and she can carry their
 // yams.
 pub spec fn Puzzle.can_walk(self, route: [Stall]) -> Bool {

@@ -1,3 +1,4 @@
+import ./helpers/routes { is_proved_by }
 import ./helpers/samples { esi, puzzle, tetteh, vida, yaw }
 
 expect puzzle().stray() == Answer { place: 3, yam: :akosua }
@@ -24,9 +25,9 @@ test "the shortest route skips a stall that isn't needed" {
 
 test "a proof can't fall short, overload her, or use a stall twice or one that isn't there" {
   roomy = Puzzle { ..puzzle(), allowance: 20 }
-  expect puzzle().is_proved_by([tetteh, yaw])
-  expect not puzzle().is_proved_by([yaw])
-  expect not puzzle().is_proved_by([tetteh, yaw, esi])
-  expect not roomy.is_proved_by([tetteh, yaw, yaw])
-  expect not Puzzle { ..roomy, stalls: [yaw] }.is_proved_by([tetteh, yaw])
+  expect is_proved_by(puzzle(), [tetteh, yaw])
+  expect not is_proved_by(puzzle(), [yaw])
+  expect not is_proved_by(puzzle(), [tetteh, yaw, esi])
+  expect not is_proved_by(roomy, [tetteh, yaw, yaw])
+  expect not is_proved_by(Puzzle { ..roomy, stalls: [yaw] }, [tetteh, yaw])
 }
