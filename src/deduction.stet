@@ -122,6 +122,11 @@ fn Notebook.next_yams(self, below: [Yam]) -> List<Yam> {
   if below.all(yam => @waybill.has(yam)) { unused + @suspects } else { unused }
 }
 
+// Lists the plates that any of these loads has at this number, in the notebook's order.
+pub fn Notebook.yams_at(self, loads: [Load], place: Place) -> List<Yam> {
+  @yams().filter(yam => loads.any(load => load[place - 1] == yam))
+}
+
 // Returns the answer that all of these loads agree on, if there is one.
 pub fn Notebook.agreed_answer(self, loads: [Load]) -> Answer? {
   answer = try @find_stray(try loads.first())

@@ -135,7 +135,5 @@ fn possible_plates(notebook: Notebook, heard: [Testimony]) -> List<List<Yam>> {
   }
 
   loads = notebook.possible_loads(heard)
-  List.filled_by(notebook.load_height(), index => {
-    notebook.yams().filter(yam => loads.any(load => load[index] == yam))
-  })
+  List.filled_by(notebook.load_height(), index => notebook.yams_at(loads, index + 1))
 }

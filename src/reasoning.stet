@@ -165,8 +165,8 @@ fn about_place(notebook: Notebook, step: Step, place: Place) -> Finding? {
     }
   }
 
-  possible = yams_at(notebook, step.after, place)
-  ruled_out = yams_at(notebook, step.before, place).filter(yam => not possible.has(yam))
+  possible = notebook.yams_at(step.after, place)
+  ruled_out = notebook.yams_at(step.before, place).filter(yam => not possible.has(yam))
   if ruled_out.is_empty() { return none }
   if possible.size <= max(ruled_out.size, 2) { :one_of(possible) } else { :none_of(ruled_out) }
 }
@@ -192,10 +192,6 @@ fn about_loads(step: Step) -> Text {
   if step.after.size > most_listed { return "{left}." }
   spelled = step.after.map(load => load.map(yam => yam.letter()).join("-"))
   "{left}, from the bottom up: {listed(spelled, "or")}."
-}
-
-fn yams_at(notebook: Notebook, loads: [Load], place: Place) -> List<Yam> {
-  notebook.yams().filter(yam => loads.any(load => load[place - 1] == yam))
 }
 
 fn open_answers(notebook: Notebook, loads: [Load]) -> List<Answer> {
