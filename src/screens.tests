@@ -1,5 +1,5 @@
 import ./dealer { Level }
-import ./helpers/playing { after }
+import ./helpers/playing { after, reply }
 import ./helpers/printed { expect_tidy, unwrapped }
 import ./helpers/refereed { read_notes }
 import ./play { begin, respond }
@@ -59,8 +59,8 @@ test "the help shows suppose without a load" {
 }
 
 test "the help and the notebook fit the terminal" {
-  var game = Game(dealer.deal(:hard, 1))
-  expect_tidy(respond(edit game, each("help", "notebook", "hint", "name 1 z", "quit")))
+  game = Game(dealer.deal(:hard, 1))
+  for line in ["help", "notebook", "hint", "name 1 z", "quit"] { expect_tidy(reply(game, line)) }
 }
 
 test "the opening and the notebook tell of the same yams as the key" {
