@@ -7,10 +7,10 @@ import ./puzzles { Kilos, Puzzle, Soreness, Stall }
 import ./yams { Mark, Yam }
 
 // No proof is shorter than `questions`. Of the trial walks, at least `lucky_walks` find a proof.
-pub table Level | customers: Size | allowance: Kilos | questions: Size | lucky_walks: Size {
-  easy          | 3               | 12               | 2               | 7
-  usual         | 4               | 14               | 3               | 5
-  hard          | 5               | 16               | 3               | 4
+pub table Level | waybill_size: Size | allowance: Kilos | questions: Size | lucky_walks: Size {
+  easy          | 3                  | 12               | 2               | 7
+  usual         | 4                  | 14               | 3               | 5
+  hard          | 5                  | 16               | 3               | 4
 }
 
 const suspect_count = 3
@@ -26,7 +26,7 @@ data Lot { place: Place, suspect: Size, watched: Place }
 fn draw_lot(level: Level, day: Int) -> Lot {
   // The day's earlier streams are for the rest of each level's puzzle.
   var rng = random.stream(day, Level.all.size + Int(level))
-  height = level.customers + 1
+  height = level.waybill_size + 1
   Lot {
     place: rng.between(1, height),
     suspect: rng.below(suspect_count),
@@ -178,12 +178,12 @@ fn is_fair(puzzle: Puzzle, level: Level) -> Bool {
 fn propose_notebook(level: Level, edit rng: random.Rng) -> Notebook {
   claim never panics  // So no trader is both on the waybill and a suspect.
 
-  traders = rng.sample(Yam.all, level.customers + suspect_count)
+  traders = rng.sample(Yam.all, level.waybill_size + suspect_count)
 
   // allow(slow-guard): it compares three suspects with at most five yams, once for each notebook.
   Notebook {
-    waybill: traders[..level.customers].sorted_by(yam => Int(yam)),
-    suspects: traders[level.customers..].sorted_by(yam => Int(yam)),
+    waybill: traders[..level.waybill_size].sorted_by(yam => Int(yam)),
+    suspects: traders[level.waybill_size..].sorted_by(yam => Int(yam)),
   }
 }
 

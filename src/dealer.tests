@@ -7,8 +7,8 @@ test "a load is the waybill's yams and one stray, and no gift is a stray" {
   level = each(Level.all)
   puzzle = deal(level, each(1..=6))
   waybill = puzzle.notebook.waybill
-  expect Set.of(puzzle.notebook.yams()).size == level.customers + 3
-  expect puzzle.load.size == level.customers + 1
+  expect Set.of(puzzle.notebook.yams()).size == level.waybill_size + 3
+  expect puzzle.load.size == level.waybill_size + 1
   expect waybill.all(yam => puzzle.load.has(yam))
   expect puzzle.load.count(yam => puzzle.notebook.suspects.has(yam)) == 1
   expect puzzle.stalls.all(stall => waybill.has(stall.gift))
@@ -62,7 +62,7 @@ test "the stray's number, its owner and Yaw's number are those drawn for the day
 
 // Each number has to come with each suspect equally often, to within five standard deviations.
 fn expect_even(level: Level, lots: [Lot]) {
-  height = level.customers + 1
+  height = level.waybill_size + 1
   fair_share = lots.size / (height * 3)
   for place in 1..=height {
     for suspect in 0..3 {

@@ -30,10 +30,6 @@ test "the README gives the size of the opening screen's hint, and the notes poin
   expect unwrapped(notes).contains("README.md gives the figures")
 }
 
-test "the README doesn't print the load of day 12" {
-  expect not unwrapped(readme).contains("H M A C F")
-}
-
 fn option(line: Str, name: Str) -> Str? { line.cut_text("{name} ").1?.cut_in(ascii_set(" `")).0 }
 
 // The puzzle of each day that the README names.

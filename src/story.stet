@@ -1,4 +1,5 @@
-// The telling: how the day begins, what happens at a stall, and how it ends.
+// The telling: how the day begins, what happens at a stall, the hints, the refusal of a move, the
+// pencil's replies, and how the day ends.
 import ./banter
 import ./clues { Clue, Place }
 import ./deduction { Answer }
