@@ -1,7 +1,10 @@
 // What README.md, NOTES.md and the help tell a player.
+import server/scenarios
 import ./commands { Command }
 import ./dealer { Level }
+import ./helpers/command_line { replies, with_tool }
 import ./helpers/printed { unwrapped }
+import ./models/referee
 import ./puzzles { Puzzle }
 import ./screens
 
@@ -28,6 +31,41 @@ test "the README gives the size of the opening screen's hint, and the notes poin
   )
 
   expect unwrapped(notes).contains("README.md gives the figures")
+}
+
+test "the README says how the fitted scores were measured" {
+  expect unwrapped(readme).contains("on two thirds of them, and tried it on the rest")
+}
+
+// Returns the README's example of play, from its options on, without its indent.
+fn example_game() -> Text {
+  rest = readme.cut_text("    $ tmp/main ").1 else panic("no example")
+  rows = rest.cut_text("...\n\n").0.lines()
+  rows.map(row => row.trim_prefix("    ")).join("\n")
+}
+
+// `shown` has whole rows of what was printed, in order, and "..." where some are left out.
+fn expect_excerpt(shown: Str, printed: Str) {
+  var rest = "\n{printed}\n"
+  for rows in shown.split_text("...").filter(rows => not rows.is_blank()) {
+    later = rest.cut_text("\n{rows.trim_chars("\n")}\n").1 else panic("{rows} isn't in {rest}")
+    rest = "\n{later}"
+  }
+}
+
+test "the README's example runs as shown, and leaves most answers open" with scenarios {
+  with_tool(() => {
+    example = example_game()
+    turns = example.split_text("\n> ").map(turn => turn.cut('\n'))
+    typed = turns[1..].map(turn => turn.0)
+    printed = replies(turns[0].0, typed + ["look"])
+    for index, (_, shown) in turns {
+      expect_excerpt(shown else panic("no reply is shown"), printed[index])
+    }
+
+    expect typed.size == 2
+    expect referee.read(printed[turns.size]).open_calls().size == 10
+  })
 }
 
 fn option(line: Str, name: Str) -> Str? { line.cut_text("{name} ").1?.cut_in(ascii_set(" `")).0 }

@@ -9,5 +9,5 @@ pub fn with_tool(scene: fn()) { scenarios.run(main.main, autostart: false, scene
 pub fn replies(options: Str, lines: [Str]) -> List<Text> {
   outcome = run_command(options, input: lines.join("\n"))
   expect outcome.exit_code == 0 and outcome.stderr == ""
-  outcome.stdout.split_text(screens.prompt).map(reply => "{reply.trim()}")
+  outcome.stdout.split_text(screens.prompt).map(reply => "{reply.trim_chars("\n")}")
 }
