@@ -5,7 +5,7 @@ import ./commands { Command }
 import ./games { Game }
 import ./keepers { Keeper }
 import ./layout { sections }
-import ./puzzles { Soreness, Stall }
+import ./puzzles { Soreness }
 import ./screens
 import ./story
 
